@@ -1,0 +1,22 @@
+// What's known about one retiree.
+import json { Json }
+import time { Date }
+import ./money { Amount }
+
+pub data Record is Json {
+  pension_start: Date,
+  // The yearly pay that the pension is based on, at the full-time rate.
+  final_pay: Amount,
+  full_time_hours: Hours,
+  // The corrected service, in any order.
+  service: List<Spell>,
+}
+
+// Hours a week.
+pub type Hours = Decimal(2) where 0 < it <= 168
+
+// A run of days, including both ends, that were worked at the same weekly hours.
+pub data Spell is Json { from: Date, to: Date, hours: Hours }
+  where from.day_number() <= to.day_number(), "ends before it begins"
+
+pub fn Spell.days(self) -> Int { time.days_between(@from, @to) + 1 }

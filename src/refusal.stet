@@ -1,0 +1,19 @@
+// The reasons why a case can't be worked out. Each one needs a person to mend the input.
+import time { Date }
+
+pub type Refusal =
+  | service_overlaps(Date)
+  | service_before_plan(Date)
+  | service_after_start(Date)
+  | hours_above_full_time(Date)
+
+pub Refusal is Shown {
+  fn text(self) -> Text {
+    match self {
+      :service_overlaps(day) => "{day} is in two spells of service"
+      :service_before_plan(day) => "the service on {day} is before the plan's first slice"
+      :service_after_start(day) => "the service on {day} isn't before the pension's start"
+      :hours_above_full_time(day) => "the spell from {day} has more than the full-time hours"
+    }
+  }
+}

@@ -1,0 +1,92 @@
+// Shares the days of service out among the plan's slices.
+import time { Date }
+import ./plan { Slice, Slices }
+import ./record { Hours, Record, Spell }
+import ./refusal { Refusal }
+
+// In claims, a day is its `day_number`.
+pub spec fn covers(spell: Spell, day: Int) -> Bool {
+  spell.from.day_number() <= day <= spell.to.day_number()
+}
+
+pub spec fn is_worked(spells: [Spell], day: Int) -> Bool {
+  any spell in spells { covers(spell, day) }
+}
+
+pub spec fn is_in_slice(slices: [Slice], index: Int, day: Int) -> Bool {
+  0 <= index < slices.size
+    and slices[index].from.day_number() <= day
+    and (index + 1 == slices.size or day < slices[index + 1].from.day_number())
+}
+
+pub spec fn are_apart(spells: [Spell]) -> Bool {
+  every later in 0..spells.size, earlier in 0..later {
+    spells[earlier].to.day_number() < spells[later].from.day_number()
+  }
+}
+
+// How many of the spells have this day at these hours.
+pub spec fn times_counted(spells: [Spell], day: Int, hours: Hours) -> Int {
+  spells.count(spell => covers(spell, day) and spell.hours == hours)
+}
+
+// From the plan's first day on, each day is in one slice and no more.
+pub proof fn each_day_has_one_slice(slices: Slices, day: Int) {
+  require slices[0].from.day_number() <= day
+  claim any index in 0..slices.size { is_in_slice(slices, index, day) }
+  claim every a in 0..slices.size, b in 0..slices.size {
+    if is_in_slice(slices, a, day) and is_in_slice(slices, b, day) { a == b }
+  }
+}
+
+// Returns the record's spells in date order, and refuses any that would lose a day or count it
+// twice.
+pub fn checked_spells(slices: Slices, record: Record) -> List<Spell> {
+  claim if succeeds { is_permutation(result, record.service) and are_apart(result) }
+  claim if succeeds {
+    every spell in result { slices[0].from.day_number() <= spell.from.day_number() }
+  }
+
+  spells = record.service.sorted_by(spell => spell.from.day_number())
+  for at, spell in spells {
+    if spell.from.day_number() < slices[0].from.day_number() {
+      fail Refusal.service_before_plan(spell.from)
+    }
+
+    if spell.to >= record.pension_start { fail Refusal.service_after_start(spell.to) }
+    if spell.hours > record.full_time_hours { fail Refusal.hours_above_full_time(spell.from) }
+    if at > 0 and spell.from.day_number() <= spells[at - 1].to.day_number() {
+      fail Refusal.service_overlaps(spell.from)
+    }
+  }
+
+  spells
+}
+
+// Returns the parts of the spells that fall in one slice.
+pub fn spells_in_slice(slices: Slices, index: Size, spells: [Spell]) -> List<Spell> {
+  require index < slices.size
+  claim every day: Int, hours: Hours {
+    times_counted(result, day, hours)
+      == if is_in_slice(slices, index, day) { times_counted(spells, day, hours) } else { 0 }
+  }
+
+  spells.filter_map(spell => part_in_slice(slices, index, spell))
+}
+
+fn part_in_slice(slices: Slices, index: Size, spell: Spell) -> Spell? {
+  require index < slices.size
+  claim every day: Int {
+    (result is some(part) and covers(part, day))
+      == (covers(spell, day) and is_in_slice(slices, index, day))
+  }
+
+  claim if result is some(part) { part.hours == spell.hours }
+
+  first = max(spell.from.day_number(), slices[index].from.day_number())
+  var last: Int = spell.to.day_number()
+  if slices.get(index + 1) is some(next) { last = min(last, next.from.day_number() - 1) }
+  if first > last { return none }
+
+  Spell { ..spell, from: Date.from_day_number(first), to: Date.from_day_number(last) }
+}
