@@ -1,8 +1,13 @@
 // The plan's tables.
 import json { Json }
 import time { Date }
+import ./money { Percent }
 
-pub data Plan is Json { slices: Slices }
+pub data Plan is Json {
+  // How many days of full-time service make a year.
+  days_in_year: DaysInYear = 365.25,
+  slices: Slices,
+}
 
 // The terms on which pension is earned from one day until the next slice begins. A slice has no end
 // date of its own, so a plan can't leave a gap between two slices or make them overlap.
@@ -10,6 +15,9 @@ pub data Slice is Json {
   from: Date,
   // With 60, each full-time year earns a sixtieth of final pay.
   accrual: Accrual,
+  // The age from which this slice is paid with no reduction.
+  normal_age: Age,
+  early_reductions: EarlyReductions = [],
 }
 
 pub type Slices = List<Slice>
@@ -18,3 +26,14 @@ pub type Slices = List<Slice>
     "needs at least one slice, and each must begin after the one before"
 
 pub type Accrual = Decimal(2) where it >= 1
+pub type DaysInYear = Decimal(2) where 360 <= it <= 366
+pub type Age = Int where 0 <= it <= 9999  // A date's year has four digits.
+pub type Months = Int where 1 <= it <= 120_000
+
+// A point on a line that starts at no reduction for no months.
+pub data EarlyReduction is Json { months_early: Months, percent: Percent }
+
+pub type EarlyReductions = List<EarlyReduction>
+  where every i in 1..it.size {
+    it[i - 1].months_early < it[i].months_early and it[i - 1].percent <= it[i].percent
+  }, "each row needs more months than the one before, and no smaller a percent"

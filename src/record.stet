@@ -4,13 +4,17 @@ import time { Date }
 import ./money { Amount }
 
 pub data Record is Json {
+  born: Date,
   pension_start: Date,
   // The yearly pay that the pension is based on, at the full-time rate.
   final_pay: Amount,
   full_time_hours: Hours,
   // The corrected service, in any order.
   service: List<Spell>,
-}
+} where born < pension_start, "the pension must start after the date of birth"
+
+// The retiree's age on the day the pension began, in complete months.
+pub fn Record.months_old_at_start(self) -> Int { @born.months_until(@pension_start) }
 
 // Hours a week.
 pub type Hours = Decimal(2) where 0 < it <= 168

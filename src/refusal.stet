@@ -3,17 +3,21 @@ import time { Date }
 
 pub type Refusal =
   | service_overlaps(Date)
+  | service_before_birth(Date)
   | service_before_plan(Date)
   | service_after_start(Date)
   | hours_above_full_time(Date)
+  | no_early_reduction(slice_from: Date, months_early: Int)
 
 pub Refusal is Shown {
   fn text(self) -> Text {
     match self {
       :service_overlaps(day) => "{day} is in two spells of service"
+      :service_before_birth(day) => "the service on {day} is before the date of birth"
       :service_before_plan(day) => "the service on {day} is before the plan's first slice"
       :service_after_start(day) => "the service on {day} isn't before the pension's start"
       :hours_above_full_time(day) => "the spell from {day} has more than the full-time hours"
+      :no_early_reduction(from, months) => "the slice from {from} has no reduction for a start {months.with_noun("month", "months")} early"
     }
   }
 }

@@ -1,9 +1,24 @@
 // Helpers that the tests share.
 import time { Date }
-import ./record { Hours, Spell }
+import ./plan { Slice }
+import ./record { Hours, Record, Spell }
 
 pub fn day(text: Str) -> Date { Date.read(text) else panic("a test has a bad date") }
 
 pub fn spell(from: Str, to: Str, hours: Hours) -> Spell {
   Spell { from: day(from), to: day(to), hours }
+}
+
+pub fn plain_slice(from: Str) -> Slice { Slice { from: day(from), accrual: 60, normal_age: 60 } }
+
+// Twenty full-time years, and a pension from the sixtieth birthday. In a plain slice, that earns
+// 12,000 a year.
+pub fn plain_record() -> Record {
+  Record {
+    born: day("1960-01-01"),
+    pension_start: day("2020-01-01"),
+    final_pay: 36_000,
+    full_time_hours: 40,
+    service: [spell("2000-01-01", "2019-12-31", 40)],
+  }
 }

@@ -30,6 +30,20 @@ pub spec fn times_counted(spells: [Spell], day: Int, hours: Hours) -> Int {
   spells.count(spell => covers(spell, day) and spell.hours == hours)
 }
 
+// Whether `part` has all the days of `spells` that fall in the slice, at their hours, and no
+// others.
+pub spec fn is_service_of_slice(
+  part: [Spell],
+  slices: [Slice],
+  index: Int,
+  spells: [Spell],
+) -> Bool {
+  every day: Int, hours: Hours {
+    times_counted(part, day, hours)
+      == if is_in_slice(slices, index, day) { times_counted(spells, day, hours) } else { 0 }
+  }
+}
+
 // From the plan's first day on, each day is in one slice and no more.
 pub proof fn each_day_has_one_slice(slices: Slices, day: Int) {
   require slices[0].from.day_number() <= day
@@ -53,6 +67,7 @@ pub fn checked_spells(slices: Slices, record: Record) -> List<Spell> {
       fail Refusal.service_before_plan(spell.from)
     }
 
+    if spell.from < record.born { fail Refusal.service_before_birth(spell.from) }
     if spell.to >= record.pension_start { fail Refusal.service_after_start(spell.to) }
     if spell.hours > record.full_time_hours { fail Refusal.hours_above_full_time(spell.from) }
     if at > 0 and spell.from.day_number() <= spells[at - 1].to.day_number() {
@@ -66,10 +81,7 @@ pub fn checked_spells(slices: Slices, record: Record) -> List<Spell> {
 // Returns the parts of the spells that fall in one slice.
 pub fn spells_in_slice(slices: Slices, index: Size, spells: [Spell]) -> List<Spell> {
   require index < slices.size
-  claim every day: Int, hours: Hours {
-    times_counted(result, day, hours)
-      == if is_in_slice(slices, index, day) { times_counted(spells, day, hours) } else { 0 }
-  }
+  claim is_service_of_slice(result, slices, index, spells)
 
   spells.filter_map(spell => part_in_slice(slices, index, spell))
 }

@@ -1,17 +1,11 @@
-import ./samples { day, spell }
+import ./samples { day, plain_record, plain_slice, spell }
 
 fn three_slices() -> Slices {
-  ["1990-01-01", "2000-01-01", "2010-01-01"].map(from => Slice { from: day(from), accrual: 60 })
+  ["1990-01-01", "2000-01-01", "2010-01-01"].map(from => plain_slice(from))
 }
 
 fn checked(service: [Spell]) -> List<Spell> {
-  pension_start = day("2020-01-01")
-  checked_spells(three_slices(), Record {
-    pension_start,
-    final_pay: 1,
-    full_time_hours: 40,
-    service,
-  })
+  checked_spells(three_slices(), Record { ..plain_record(), service })
 }
 
 test "a spell is cut where each slice begins" {
@@ -48,5 +42,12 @@ test "service that the plan can't count is refused" {
   )
   expect checked([spell("2015-01-01", "2016-01-01", 40.01)]) fails Refusal.hours_above_full_time(
     day("2015-01-01")
+  )
+}
+
+test "service before the retiree was born is refused" {
+  record = Record { ..plain_record(), born: day("2000-01-02") }
+  expect checked_spells(three_slices(), record) fails Refusal.service_before_birth(
+    day("2000-01-01")
   )
 }
