@@ -1,4 +1,4 @@
-import ./samples { day, plain_record, plain_slice, spell }
+import ./samples { day, plain_record, plain_slice, plan_of, spell }
 
 const rows: EarlyReductions = [
   EarlyReduction { months_early: 12, percent: 5 },
@@ -17,7 +17,7 @@ test reduction_for {
 }
 
 fn in_one_slice(record: Record) -> Earning {
-  earnings(Plan { slices: [plain_slice("2000-01-01")] }, record)[0]
+  earnings(plan_of([plain_slice("2000-01-01")]), record)[0]
 }
 
 test "twenty years of sixtieths earn a third of final pay" {
@@ -31,7 +31,7 @@ test "part-time work counts in proportion to its hours" {
 
 test "each slice has its own normal age and reduction" {
   later = Slice { ..plain_slice("2008-01-01"), normal_age: 65, early_reductions: rows }
-  both = earnings(Plan { slices: [plain_slice("2000-01-01"), later] }, plain_record())
+  both = earnings(plan_of([plain_slice("2000-01-01"), later]), plain_record())
   expect both[0] is Earning { earned: 4800, months_early: 0, reduced: 4800, .. }
   expect both[1] is Earning { earned: 7200, months_early: 60, early_percent: 21, reduced: 5688, .. }
 }

@@ -7,7 +7,18 @@ pub data Plan is Json {
   // How many days of full-time service make a year.
   days_in_year: DaysInYear = 365.25,
   slices: Slices,
+  survivor_options: SurvivorOptions,
+  may_reopen: MayReopen = MayReopen {},
 }
+
+// Which of a retiree's choices may be made again after a correction.
+pub data MayReopen is Json { lump_sum: Bool = false, survivor: Bool = false }
+
+// The survivor gets `share` of each slice, and the retiree gives up `cost` of it for that.
+pub data SurvivorOption is Json { name: Text, share: Percent, cost: Percent = 0 }
+
+pub type SurvivorOptions = List<SurvivorOption>
+  where Set.of(it.map(option => option.name)).size == it.size, "has two options of the same name"
 
 // The terms on which pension is earned from one day until the next slice begins. A slice has no end
 // date of its own, so a plan can't leave a gap between two slices or make them overlap.

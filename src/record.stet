@@ -1,7 +1,7 @@
 // What's known about one retiree.
 import json { Json }
 import time { Date }
-import ./money { Amount }
+import ./money { Amount, Percent }
 
 pub data Record is Json {
   born: Date,
@@ -11,6 +11,8 @@ pub data Record is Json {
   full_time_hours: Hours,
   // The corrected service, in any order.
   service: List<Spell>,
+  original_choices: Choices,
+  requested_changes: Changes = Changes {},
 } where born < pension_start, "the pension must start after the date of birth"
 
 // The retiree's age on the day the pension began, in complete months.
@@ -24,3 +26,12 @@ pub data Spell is Json { from: Date, to: Date, hours: Hours }
   where from.day_number() <= to.day_number(), "ends before it begins"
 
 pub fn Spell.days(self) -> Int { time.days_between(@from, @to) + 1 }
+
+// `survivor` is the name of one of the plan's survivor options.
+pub data Choices is Json { lump_sum: LumpSum, survivor: Text }
+
+// The choices that the retiree would like to make again.
+pub data Changes is Json { lump_sum: LumpSum? = none, survivor: Text? = none }
+
+// The retiree chose either a sum of cash, or a percent of the pension to give up for cash.
+pub type LumpSum = no_cash | cash(Amount) | percent(Percent)

@@ -8,6 +8,7 @@ pub type Refusal =
   | service_after_start(Date)
   | hours_above_full_time(Date)
   | no_early_reduction(slice_from: Date, months_early: Int)
+  | no_survivor_option(name: Text)
 
 pub Refusal is Shown {
   fn text(self) -> Text {
@@ -18,6 +19,7 @@ pub Refusal is Shown {
       :service_after_start(day) => "the service on {day} isn't before the pension's start"
       :hours_above_full_time(day) => "the spell from {day} has more than the full-time hours"
       :no_early_reduction(from, months) => "the slice from {from} has no reduction for a start {months.with_noun("month", "months")} early"
+      :no_survivor_option(name) => "the plan has no survivor option named \"{name}\""
     }
   }
 }

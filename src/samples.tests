@@ -1,7 +1,7 @@
 // Helpers that the tests share.
 import time { Date }
-import ./plan { Slice }
-import ./record { Hours, Record, Spell }
+import ./plan { Plan, Slice, Slices, SurvivorOption }
+import ./record { Choices, Hours, Record, Spell }
 
 pub fn day(text: Str) -> Date { Date.read(text) else panic("a test has a bad date") }
 
@@ -10,6 +10,16 @@ pub fn spell(from: Str, to: Str, hours: Hours) -> Spell {
 }
 
 pub fn plain_slice(from: Str) -> Slice { Slice { from: day(from), accrual: 60, normal_age: 60 } }
+
+pub fn plan_of(take slices: Slices) -> Plan {
+  Plan {
+    slices,
+    survivor_options: [
+      SurvivorOption { name: "half", share: 50 },
+      SurvivorOption { name: "full", share: 100, cost: 10 },
+    ],
+  }
+}
 
 // Twenty full-time years, and a pension from the sixtieth birthday. In a plain slice, that earns
 // 12,000 a year.
@@ -20,5 +30,6 @@ pub fn plain_record() -> Record {
     final_pay: 36_000,
     full_time_hours: 40,
     service: [spell("2000-01-01", "2019-12-31", 40)],
+    original_choices: Choices { lump_sum: :no_cash, survivor: "half" },
   }
 }

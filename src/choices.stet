@@ -1,0 +1,58 @@
+// Decides which of the retiree's choices apply to the rebuilt pension.
+import json { Json }
+import ./plan { Plan, SurvivorOption }
+import ./record { LumpSum, Record }
+import ./refusal { Refusal }
+
+pub type Outcome =
+  | unchanged      // the retiree asked for no change
+  | reopened       // the new choice applies
+  | change_denied  // the plan doesn't allow the change, so the original choice stands
+
+pub data Settled is Json {
+  lump_sum: LumpSum,
+  lump_sum_outcome: Outcome,
+  survivor: SurvivorOption,
+  survivor_outcome: Outcome,
+}
+
+// Whether the choice in force is the requested one if the plan allows it, and else the original.
+pub spec fn follows_the_plan(settled: Settled, plan: Plan, record: Record) -> Bool {
+  lump_sum = if plan.may_reopen.lump_sum and record.requested_changes.lump_sum is some(wanted) {
+    wanted
+  } else {
+    record.original_choices.lump_sum
+  }
+
+  survivor = if plan.may_reopen.survivor and record.requested_changes.survivor is some(wanted) {
+    wanted
+  } else {
+    record.original_choices.survivor
+  }
+
+  settled.lump_sum == lump_sum
+    and settled.survivor.name == survivor
+    and plan.survivor_options.has(settled.survivor)
+}
+
+pub fn settle(plan: Plan, record: Record) -> Settled {
+  claim if succeeds { follows_the_plan(result, plan, record) }
+
+  original = record.original_choices
+  changes = record.requested_changes
+  (lump_sum, lump_sum_outcome) =
+    decide(original.lump_sum, changes.lump_sum, plan.may_reopen.lump_sum)
+  (name, survivor_outcome) = decide(original.survivor, changes.survivor, plan.may_reopen.survivor)
+  survivor = plan.survivor_options.first_where(option => option.name == name)
+    else fail Refusal.no_survivor_option(name)
+
+  Settled { lump_sum, lump_sum_outcome, survivor, survivor_outcome }
+}
+
+fn decide<T: Equal + Copy>(original: T, requested: T?, may_reopen: Bool) -> (T, Outcome) {
+  match requested {
+    some(wanted) if wanted != original and may_reopen => (wanted, :reopened)
+    some(wanted) if wanted != original => (original, :change_denied)
+    else => (original, :unchanged)
+  }
+}
