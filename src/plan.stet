@@ -9,6 +9,8 @@ pub data Plan is Json {
   slices: Slices,
   survivor_options: SurvivorOptions,
   may_reopen: MayReopen = MayReopen {},
+  // The most of a pension that a reopened choice may give up for cash.
+  max_given_up_percent: Percent = 100,
 }
 
 // Which of a retiree's choices may be made again after a correction.
@@ -29,6 +31,7 @@ pub data Slice is Json {
   // The age from which this slice is paid with no reduction.
   normal_age: Age,
   early_reductions: EarlyReductions = [],
+  cash_factors: CashFactors = [],
 }
 
 pub type Slices = List<Slice>
@@ -48,3 +51,10 @@ pub type EarlyReductions = List<EarlyReduction>
   where every i in 1..it.size {
     it[i - 1].months_early < it[i].months_early and it[i - 1].percent <= it[i].percent
   }, "each row needs more months than the one before, and no smaller a percent"
+
+// The cash that's paid for each 1 of yearly pension given up, by age when the pension begins.
+pub data CashFactor is Json { age: Age, factor: Factor }
+pub type Factor = Decimal(4) where it > 0
+
+pub type CashFactors = List<CashFactor>
+  where Set.of(it.map(row => row.age)).size == it.size, "has two rows for the same age"

@@ -1,5 +1,6 @@
 // The reasons why a case can't be worked out. Each one needs a person to mend the input.
 import time { Date }
+import ./money { Amount }
 
 pub type Refusal =
   | service_overlaps(Date)
@@ -9,6 +10,9 @@ pub type Refusal =
   | hours_above_full_time(Date)
   | no_early_reduction(slice_from: Date, months_early: Int)
   | no_survivor_option(name: Text)
+  | no_cash_factor(slice_from: Date, age: Int)
+  | lump_sum_exceeds_pension(most: Amount)
+  | new_lump_sum_above_limit
 
 pub Refusal is Shown {
   fn text(self) -> Text {
@@ -20,6 +24,10 @@ pub Refusal is Shown {
       :hours_above_full_time(day) => "the spell from {day} has more than the full-time hours"
       :no_early_reduction(from, months) => "the slice from {from} has no reduction for a start {months.with_noun("month", "months")} early"
       :no_survivor_option(name) => "the plan has no survivor option named \"{name}\""
+      :no_cash_factor(from, age) => "the slice from {from} has no cash factor for age {age}"
+      :lump_sum_exceeds_pension(most) =>
+        "the lump sum is more than the whole pension buys, which is {most}"
+      :new_lump_sum_above_limit => "the new lump sum gives up more pension than the plan allows"
     }
   }
 }
