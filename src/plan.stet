@@ -1,12 +1,16 @@
 // The plan's tables.
 import json { Json }
-import time { Date }
+import time { Date, Month, Year }
 import ./money { Percent }
 
 pub data Plan is Json {
   // How many days of full-time service make a year.
   days_in_year: DaysInYear = 365.25,
   slices: Slices,
+  // Increases take effect on the first day of this month.
+  increase_month: Month,
+  // Whether the first increase is only a twelfth for each complete month since the pension began.
+  prorates_first_increase: Bool = false,
   survivor_options: SurvivorOptions,
   may_reopen: MayReopen = MayReopen {},
   // The most of a pension that a reopened choice may give up for cash.
@@ -32,6 +36,7 @@ pub data Slice is Json {
   normal_age: Age,
   early_reductions: EarlyReductions = [],
   cash_factors: CashFactors = [],
+  increases: Increases,
 }
 
 pub type Slices = List<Slice>
@@ -58,3 +63,11 @@ pub type Factor = Decimal(4) where it > 0
 
 pub type CashFactors = List<CashFactor>
   where Set.of(it.map(row => row.age)).size == it.size, "has two rows for the same age"
+
+// How a slice rises each year once it's being paid.
+pub type Increases = no_increases | fixed(Percent) | by_year(YearlyPercents)
+
+pub data YearlyPercent is Json { year: Year, percent: Percent }
+
+pub type YearlyPercents = List<YearlyPercent>
+  where Set.of(it.map(row => row.year)).size == it.size, "has two rows for the same year"

@@ -13,6 +13,7 @@ pub type Refusal =
   | no_cash_factor(slice_from: Date, age: Int)
   | lump_sum_exceeds_pension(most: Amount)
   | new_lump_sum_above_limit
+  | no_increase(slice_from: Date, year: Int)
 
 pub Refusal is Shown {
   fn text(self) -> Text {
@@ -28,6 +29,7 @@ pub Refusal is Shown {
       :lump_sum_exceeds_pension(most) =>
         "the lump sum is more than the whole pension buys, which is {most}"
       :new_lump_sum_above_limit => "the new lump sum gives up more pension than the plan allows"
+      :no_increase(from, year) => "the slice from {from} has no increase for {year}"
     }
   }
 }

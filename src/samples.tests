@@ -9,11 +9,14 @@ pub fn spell(from: Str, to: Str, hours: Hours) -> Spell {
   Spell { from: day(from), to: day(to), hours }
 }
 
-pub fn plain_slice(from: Str) -> Slice { Slice { from: day(from), accrual: 60, normal_age: 60 } }
+pub fn plain_slice(from: Str) -> Slice {
+  Slice { from: day(from), accrual: 60, normal_age: 60, increases: :no_increases }
+}
 
 pub fn plan_of(take slices: Slices) -> Plan {
   Plan {
     slices,
+    increase_month: 4,
     survivor_options: [
       SurvivorOption { name: "half", share: 50 },
       SurvivorOption { name: "full", share: 100, cost: 10 },
