@@ -3,6 +3,7 @@ import time { Date }
 import ./money { Amount }
 
 pub type Refusal =
+  | not_started(start: Date)
   | service_overlaps(Date)
   | service_before_birth(Date)
   | service_before_plan(Date)
@@ -18,6 +19,7 @@ pub type Refusal =
 pub Refusal is Shown {
   fn text(self) -> Text {
     match self {
+      :not_started(start) => "the pension doesn't start until {start}"
       :service_overlaps(day) => "{day} is in two spells of service"
       :service_before_birth(day) => "the service on {day} is before the date of birth"
       :service_before_plan(day) => "the service on {day} is before the plan's first slice"

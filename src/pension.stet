@@ -1,0 +1,155 @@
+// Rebuilds the whole pension, a slice at a time, from the day that it began.
+import json { Json }
+import time { Date }
+import ./choices { Settled }
+import ./earning { Earning }
+import ./increases { Increase, Timing, Yearly }
+import ./lump_sum
+import ./money { Amount, Percent }
+import ./plan { Plan, Slice, SurvivorOption }
+import ./record { Record }
+import ./refusal { Refusal }
+import ./service
+
+pub data Pension is Json {
+  start: Date,
+  choices: Settled,
+  lump_sum: Amount,
+  // One for each of the plan's slices, in the same order.
+  slices: List<SlicePension>,
+  at_start: Yearly,
+  now: Yearly,
+}
+
+// Its amounts are yearly.
+pub data SlicePension is Json {
+  from: Date,
+  earning: Earning,
+  given_up_for_survivor: Amount,
+  given_up_for_cash: Amount,
+  at_start: Yearly,
+  increases: List<Increase>,
+  now: Yearly,
+}
+
+// Whether `part` was raised by the slice's own table, from its own starting amounts. A slice
+// without service pays nothing, and isn't raised.
+pub spec fn has_own_increases(part: SlicePension, slice: Slice, timing: Timing) -> Bool {
+  part.now == increases.latest(part.at_start, part.increases)
+    and if part.earning.service.is_empty() {
+      part.increases.is_empty()
+    } else {
+      increases.are_own_increases(part.increases, slice.increases, timing, part.at_start)
+    }
+}
+
+pub fn timing_of(plan: Plan, record: Record, as_of: Date) -> Timing {
+  Timing {
+    start: record.pension_start,
+    as_of,
+    month: plan.increase_month,
+    prorates_first: plan.prorates_first_increase,
+  }
+}
+
+pub fn rebuild(plan: Plan, record: Record, as_of: Date) -> Pension {
+  claim if succeeds { result.slices.size == plan.slices.size }
+  claim if succeeds {
+    every index, part in result.slices {
+      service.is_service_of_slice(part.earning.service, plan.slices, index, record.service)
+    }
+  }
+
+  claim if succeeds {
+    every index, part in result.slices {
+      has_own_increases(part, plan.slices[index], timing_of(plan, record, as_of))
+    }
+  }
+
+  claim if succeeds { choices.follows_the_plan(result.choices, plan, record) }
+  claim if succeeds and result.choices.lump_sum is :cash(cash) { result.lump_sum == cash }
+  claim if succeeds and result.choices.lump_sum is :no_cash { result.lump_sum == 0 }
+  claim if succeeds {
+    result.now.pension.units == result.slices.sum(part => part.now.pension.units)
+  }
+
+  if as_of < record.pension_start { fail Refusal.not_started(record.pension_start) }
+
+  earnings = earning.earnings(plan, record)
+  settled = choices.settle(plan, record)
+
+  // The original lump sum stands even if the correction takes it over the plan's limit.
+  limit: Percent = if settled.lump_sum_outcome is :reopened {
+    plan.max_given_up_percent
+  } else {
+    100
+  }
+
+  exchange = lump_sum.exchange(
+    plan.slices,
+    earnings.map(earned => after_survivor_cost(earned, settled.survivor)),
+    record.months_old_at_start() / 12,
+    settled.lump_sum,
+    limit,
+  )
+
+  timing = timing_of(plan, record, as_of)
+  var slices = List<SlicePension>()
+  for index, slice in plan.slices {
+    slices.push(
+      rebuild_slice(slice, earnings[index], settled.survivor, exchange.given_up[index], timing)
+    )
+  }
+
+  Pension {
+    start: record.pension_start,
+    choices: settled,
+    lump_sum: exchange.cash,
+    at_start: total(slices.map(part => part.at_start)),
+    now: total(slices.map(part => part.now)),
+    slices,
+  }
+}
+
+fn after_survivor_cost(earned: Earning, survivor: SurvivorOption) -> Amount {
+  earned.reduced - money.share(earned.reduced, survivor.cost)
+}
+
+fn rebuild_slice(
+  slice: Slice,
+  earned: Earning,
+  survivor: SurvivorOption,
+  given_up_for_cash: Amount,
+  timing: Timing,
+) -> SlicePension {
+  require given_up_for_cash <= after_survivor_cost(earned, survivor)
+  claim if succeeds {
+    result.earning == earned and has_own_increases(result, slice, timing)
+  }
+
+  before_cash = after_survivor_cost(earned, survivor)
+  at_start = Yearly {
+    pension: before_cash - given_up_for_cash,
+    survivor: money.share(earned.reduced, survivor.share),
+  }
+
+  var steps = List<Increase>()
+  if not earned.service.is_empty() { steps = increases.history(slice, timing, at_start) }
+
+  SlicePension {
+    from: slice.from,
+    earning: earned,
+    given_up_for_survivor: earned.reduced - before_cash,
+    given_up_for_cash,
+    at_start,
+    now: increases.latest(at_start, steps),
+    increases: steps,
+  }
+}
+
+fn total(parts: [Yearly]) -> Yearly {
+  Yearly {
+    pension: money.total(parts.map(part => part.pension)),
+    survivor: money.total(parts.map(part => part.survivor)),
+  }
+}
