@@ -11,6 +11,8 @@ pub data Plan is Json {
   increase_month: Month,
   // Whether the first increase is only a twelfth for each complete month since the pension began.
   prorates_first_increase: Bool = false,
+  // Interest on arrears, in percent a year.
+  interest_rates: InterestRates,
   survivor_options: SurvivorOptions,
   may_reopen: MayReopen = MayReopen {},
   // The most of a pension that a reopened choice may give up for cash.
@@ -71,3 +73,10 @@ pub data YearlyPercent is Json { year: Year, percent: Percent }
 
 pub type YearlyPercents = List<YearlyPercent>
   where Set.of(it.map(row => row.year)).size == it.size, "has two rows for the same year"
+
+// A rate applies from its date until the next one's.
+pub data InterestRate is Json { from: Date, percent: Percent }
+
+pub type InterestRates = List<InterestRate>
+  where every i in 1..it.size { it[i - 1].from.day_number() < it[i].from.day_number() },
+    "each rate must begin after the one before"

@@ -15,6 +15,7 @@ pub type Refusal =
   | lump_sum_exceeds_pension(most: Amount)
   | new_lump_sum_above_limit
   | no_increase(slice_from: Date, year: Int)
+  | no_interest_rate(Date)
 
 pub Refusal is Shown {
   fn text(self) -> Text {
@@ -32,6 +33,7 @@ pub Refusal is Shown {
         "the lump sum is more than the whole pension buys, which is {most}"
       :new_lump_sum_above_limit => "the new lump sum gives up more pension than the plan allows"
       :no_increase(from, year) => "the slice from {from} has no increase for {year}"
+      :no_interest_rate(day) => "the plan has no interest rate for {day}"
     }
   }
 }

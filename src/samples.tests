@@ -1,6 +1,6 @@
 // Helpers that the tests share.
 import time { Date }
-import ./plan { Plan, Slice, Slices, SurvivorOption }
+import ./plan { InterestRate, Plan, Slice, Slices, SurvivorOption }
 import ./record { Choices, Hours, Record, Spell }
 
 pub fn day(text: Str) -> Date { Date.read(text) else panic("a test has a bad date") }
@@ -17,6 +17,7 @@ pub fn plan_of(take slices: Slices) -> Plan {
   Plan {
     slices,
     increase_month: 4,
+    interest_rates: [InterestRate { from: day("2000-01-01"), percent: 3.65 }],
     survivor_options: [
       SurvivorOption { name: "half", share: 50 },
       SurvivorOption { name: "full", share: 100, cost: 10 },

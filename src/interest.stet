@@ -1,0 +1,80 @@
+// Simple interest on whatever the retiree was short at the end of each day. A day on which they
+// were ahead earns nothing and costs nothing.
+import json { Json }
+import time { Date, DayNumber }
+import ./money { Amount, Percent }
+import ./plan { InterestRates }
+import ./refusal { Refusal }
+
+// Money that fell due, or was paid, on one day.
+pub data Entry is Json { on: Date, amount: Amount }
+
+// A day earns this fraction of the yearly rate, even in a leap year.
+const days_in_year = 365
+
+// In claims, a day is its `day_number`, and money is in hundredths.
+pub spec fn total_before(entries: [Entry], day: Int) -> Int {
+  entries.sum(entry => if entry.on.day_number() < day { entry.amount.units } else { 0 })
+}
+
+spec fn total_on(entries: [Entry], day: Int) -> Int {
+  entries.sum(entry => if entry.on.day_number() == day { entry.amount.units } else { 0 })
+}
+
+pub spec fn was_never_short(due: [Entry], paid: [Entry]) -> Bool {
+  every day: Int { total_before(due, day) <= total_before(paid, day) }
+}
+
+// Returns the interest for the days before `as_of`, rounded once.
+pub fn on_shortfall(due: [Entry], paid: [Entry], rates: InterestRates, as_of: Date) -> Amount {
+  claim if was_never_short(due, paid) { succeeds and result == 0 }
+
+  due_by_day = totals_by_day(due)
+  paid_by_day = totals_by_day(paid)
+  end = as_of.day_number()
+  first = min(first_day(due, end), first_day(paid, end))
+  prove total_before(due, first) == 0 and total_before(paid, first) == 0
+
+  var shortfall: i128 = 0, accrued: i128 = 0
+  for day in first..end {
+    invariant shortfall == total_before(due, day) - total_before(paid, day)
+    invariant if was_never_short(due, paid) { accrued == 0 }
+
+    proof one_more_day(due, day)
+    proof one_more_day(paid, day)
+
+    shortfall += (due_by_day.get(day) else 0) - (paid_by_day.get(day) else 0)
+    if shortfall > 0 { accrued += shortfall * rate_on(rates, day).units }
+  }
+
+  money.rounded(accrued, money.whole * days_in_year)
+}
+
+proof fn one_more_day(entries: [Entry], day: Int) {
+  claim total_before(entries, day + 1) == total_before(entries, day) + total_on(entries, day)
+}
+
+fn first_day(entries: [Entry], latest: DayNumber) -> DayNumber {
+  claim every entry in entries { result <= entry.on.day_number() }
+
+  entries.map(entry => entry.on.day_number()).min() else latest
+}
+
+fn totals_by_day(entries: [Entry]) -> Map<Int, i128> {
+  claim every day: Int { (result.get(day) else 0) == total_on(entries, day) }
+
+  var totals = Map<Int, i128>()
+  for at, entry in entries {
+    invariant every day: Int { (totals.get(day) else 0) == total_on(entries[..at], day) }
+
+    totals.get_or_insert(entry.on.day_number(), 0) += entry.amount.units
+  }
+
+  totals
+}
+
+fn rate_on(rates: InterestRates, day: DayNumber) -> Percent {
+  begun = rates.partition_point(rate => rate.from.day_number() <= day)
+  if begun == 0 { fail Refusal.no_interest_rate(Date.from_day_number(day)) }
+  rates[begun - 1].percent
+}
