@@ -1,6 +1,6 @@
 // The plan's tables.
 import json { Json }
-import time { Date, Month, Year }
+import time { Date, Day, Month, Year }
 import ./money { Percent }
 
 pub data Plan is Json {
@@ -11,6 +11,8 @@ pub data Plan is Json {
   increase_month: Month,
   // Whether the first increase is only a twelfth for each complete month since the pension began.
   prorates_first_increase: Bool = false,
+  // Each month's pension falls due on this day of that month, or on its last day if it's shorter.
+  pay_day: Day,
   // Interest on arrears, in percent a year.
   interest_rates: InterestRates,
   survivor_options: SurvivorOptions,

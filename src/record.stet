@@ -13,6 +13,8 @@ pub data Record is Json {
   service: List<Spell>,
   original_choices: Choices,
   requested_changes: Changes = Changes {},
+  // Everything that has been received, in any order.
+  payments: List<Payment>,
 } where born < pension_start, "the pension must start after the date of birth"
 
 // The retiree's age on the day the pension began, in complete months.
@@ -35,3 +37,6 @@ pub data Changes is Json { lump_sum: LumpSum? = none, survivor: Text? = none }
 
 // The retiree chose either a sum of cash, or a percent of the pension to give up for cash.
 pub type LumpSum = no_cash | cash(Amount) | percent(Percent)
+
+pub data Payment is Json { on: Date, amount: Amount, kind: PaymentKind = :pension }
+pub type PaymentKind = pension | lump_sum

@@ -16,6 +16,7 @@ pub type Refusal =
   | new_lump_sum_above_limit
   | no_increase(slice_from: Date, year: Int)
   | no_interest_rate(Date)
+  | payment_in_future(Date)
 
 pub Refusal is Shown {
   fn text(self) -> Text {
@@ -34,6 +35,7 @@ pub Refusal is Shown {
       :new_lump_sum_above_limit => "the new lump sum gives up more pension than the plan allows"
       :no_increase(from, year) => "the slice from {from} has no increase for {year}"
       :no_interest_rate(day) => "the plan has no interest rate for {day}"
+      :payment_in_future(day) => "the payment on {day} is after the date of the calculation"
     }
   }
 }

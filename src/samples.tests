@@ -17,6 +17,7 @@ pub fn plan_of(take slices: Slices) -> Plan {
   Plan {
     slices,
     increase_month: 4,
+    pay_day: 31,
     interest_rates: [InterestRate { from: day("2000-01-01"), percent: 3.65 }],
     survivor_options: [
       SurvivorOption { name: "half", share: 50 },
@@ -35,5 +36,6 @@ pub fn plain_record() -> Record {
     full_time_hours: 40,
     service: [spell("2000-01-01", "2019-12-31", 40)],
     original_choices: Choices { lump_sum: :no_cash, survivor: "half" },
+    payments: [],
   }
 }

@@ -1,0 +1,115 @@
+// Sets what should have been paid against what was.
+import json { Json }
+import time { Date, Day, Year, YearMonth }
+import ./increases
+import ./interest { Entry }
+import ./money { Amount, Money }
+import ./pension { Pension, SlicePension }
+import ./plan { Plan }
+import ./record { Payment, PaymentKind }
+import ./refusal { Refusal }
+
+pub data Arrears is Json {
+  // Each month's pension that has fallen due.
+  installments: List<Entry>,
+  // The installments and pension payments of each calendar year that has any, oldest first.
+  years: List<YearAccount>,
+  lump_sum: Account,
+  total: Account,
+  // What was due less what was paid. It's negative if too much was paid.
+  shortfall: Money,
+  interest: Amount,
+  // `shortfall` plus `interest`. It's negative if the retiree is still ahead.
+  owed: Money,
+}
+
+pub data Account is Json { due: Amount, paid: Amount }
+pub data YearAccount is Json { year: Year, due: Amount = 0, paid: Amount = 0 }
+
+// Whether the totals are those of the pension and the payments, and the retiree is owed the rest.
+pub spec fn is_balanced(arrears: Arrears, pension: Pension, payments: [Payment]) -> Bool {
+  arrears.total.due.units
+      == pension.lump_sum.units + arrears.installments.sum(entry => entry.amount.units)
+    and arrears.total.paid.units == payments.sum(payment => payment.amount.units)
+    and arrears.shortfall.units == arrears.total.due.units - arrears.total.paid.units
+    and arrears.owed.units == arrears.shortfall.units + arrears.interest.units
+}
+
+pub fn work_out(plan: Plan, pension: Pension, payments: [Payment], as_of: Date) -> Arrears {
+  claim if succeeds { is_balanced(result, pension, payments) }
+  claim if succeeds { result.owed >= result.shortfall }
+
+  if payments.first_where(payment => payment.on > as_of) is some(late) {
+    fail Refusal.payment_in_future(late.on)
+  }
+
+  installments = installments_due(pension, plan.pay_day, as_of)
+  due = installments + [Entry { on: pension.start, amount: pension.lump_sum }]
+  paid = payments.map(payment => Entry { on: payment.on, amount: payment.amount })
+  total = Account { due: sum_of(due), paid: sum_of(paid) }
+  accrued = interest.on_shortfall(due, paid, plan.interest_rates, as_of)
+
+  Arrears {
+    years: by_year(installments, paid_as(:pension, payments)),
+    installments,
+    lump_sum: Account { due: pension.lump_sum, paid: sum_of(paid_as(:lump_sum, payments)) },
+    total,
+    shortfall: total.due - total.paid,
+    interest: accrued,
+    owed: money.add(total.due, accrued) - total.paid,
+  }
+}
+
+// A twelfth of a yearly amount.
+pub fn monthly(yearly: Amount) -> Amount { yearly.div(12, :half_up) }
+
+fn installments_due(pension: Pension, pay_day: Day, as_of: Date) -> List<Entry> {
+  var due = List<Entry>()
+  for month in pension.start.year_month().through(as_of.year_month()) {
+    on = max(pension.start, month.first_day().with_day(pay_day))
+    if on <= as_of { due.push(Entry { on, amount: installment(pension, month) }) }
+  }
+
+  due
+}
+
+// The first month is paid only for its days from the pension's start.
+fn installment(pension: Pension, month: YearMonth) -> Amount {
+  yearly = money.total(pension.slices.map(part => yearly_on(part, month.first_day())))
+  if month != pension.start.year_month() { return monthly(yearly) }
+
+  days = month.last_day().day
+  money.rounded(i128(yearly.units) * (days - pension.start.day + 1), 12 * days)
+}
+
+fn yearly_on(part: SlicePension, day: Date) -> Amount {
+  so_far = part.increases.partition_point(increase => increase.on <= day)
+  increases.latest(part.at_start, part.increases[..so_far]).pension
+}
+
+fn paid_as(kind: PaymentKind, payments: [Payment]) -> List<Entry> {
+  payments
+    .filter(payment => payment.kind == kind)
+    .map(payment => Entry { on: payment.on, amount: payment.amount })
+}
+
+fn sum_of(entries: [Entry]) -> Amount {
+  claim if succeeds { result.units == entries.sum(entry => entry.amount.units) }
+
+  money.total(entries.map(entry => entry.amount))
+}
+
+fn by_year(due: [Entry], paid: [Entry]) -> List<YearAccount> {
+  var years = Map<Year, YearAccount>()
+  for entry in due {
+    edit account = years.get_or_insert(entry.on.year, YearAccount { year: entry.on.year })
+    account.due = money.add(account.due, entry.amount)
+  }
+
+  for entry in paid {
+    edit account = years.get_or_insert(entry.on.year, YearAccount { year: entry.on.year })
+    account.paid = money.add(account.paid, entry.amount)
+  }
+
+  years.values().sorted_by(account => account.year)
+}
