@@ -28,7 +28,8 @@ pub data YearAccount is Json { year: Year, due: Amount = 0, paid: Amount = 0 }
 
 // Whether the totals are those of the pension and the payments, and the retiree is owed the rest.
 pub spec fn is_balanced(arrears: Arrears, pension: Pension, payments: [Payment]) -> Bool {
-  arrears.total.due.units
+  arrears.lump_sum.due == pension.lump_sum
+    and arrears.total.due.units
       == pension.lump_sum.units + arrears.installments.sum(entry => entry.amount.units)
     and arrears.total.paid.units == payments.sum(payment => payment.amount.units)
     and arrears.shortfall.units == arrears.total.due.units - arrears.total.paid.units

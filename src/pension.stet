@@ -34,7 +34,7 @@ pub data SlicePension is Json {
 
 // Whether `part` was raised by the slice's own table, from its own starting amounts. A slice
 // without service pays nothing, and isn't raised.
-pub spec fn has_own_increases(part: SlicePension, slice: Slice, timing: Timing) -> Bool {
+spec fn has_own_increases(part: SlicePension, slice: Slice, timing: Timing) -> Bool {
   part.now == increases.latest(part.at_start, part.increases)
     and if part.earning.service.is_empty() {
       part.increases.is_empty()
@@ -43,7 +43,7 @@ pub spec fn has_own_increases(part: SlicePension, slice: Slice, timing: Timing) 
     }
 }
 
-pub fn timing_of(plan: Plan, record: Record, as_of: Date) -> Timing {
+fn timing_of(plan: Plan, record: Record, as_of: Date) -> Timing {
   Timing {
     start: record.pension_start,
     as_of,
@@ -52,26 +52,21 @@ pub fn timing_of(plan: Plan, record: Record, as_of: Date) -> Timing {
   }
 }
 
-pub fn rebuild(plan: Plan, record: Record, as_of: Date) -> Pension {
-  claim if succeeds { result.slices.size == plan.slices.size }
-  claim if succeeds {
-    every index, part in result.slices {
+// Whether each slice has its own days and its own increases, and the right choices were applied.
+pub spec fn keeps_the_rules(pension: Pension, plan: Plan, record: Record, as_of: Date) -> Bool {
+  pension.slices.size == plan.slices.size
+    and (every index, part in pension.slices {
       service.is_service_of_slice(part.earning.service, plan.slices, index, record.service)
-    }
-  }
+        and has_own_increases(part, plan.slices[index], timing_of(plan, record, as_of))
+    })
+    and pension.now.pension.units == pension.slices.sum(part => part.now.pension.units)
+    and choices.follows_the_plan(pension.choices, plan, record)
+    and (if pension.choices.lump_sum is :cash(cash) { pension.lump_sum == cash })
+    and (if pension.choices.lump_sum is :no_cash { pension.lump_sum == 0 })
+}
 
-  claim if succeeds {
-    every index, part in result.slices {
-      has_own_increases(part, plan.slices[index], timing_of(plan, record, as_of))
-    }
-  }
-
-  claim if succeeds { choices.follows_the_plan(result.choices, plan, record) }
-  claim if succeeds and result.choices.lump_sum is :cash(cash) { result.lump_sum == cash }
-  claim if succeeds and result.choices.lump_sum is :no_cash { result.lump_sum == 0 }
-  claim if succeeds {
-    result.now.pension.units == result.slices.sum(part => part.now.pension.units)
-  }
+pub fn rebuild(plan: Plan, record: Record, as_of: Date) -> Pension {
+  claim if succeeds { keeps_the_rules(result, plan, record, as_of) }
 
   if as_of < record.pension_start { fail Refusal.not_started(record.pension_start) }
 

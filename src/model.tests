@@ -1,0 +1,148 @@
+// A slow, plain version of the calculation, written from README.md and NOTES.md. It goes a day at
+// a time, in hundredths and millionths, and calls none of the library's functions.
+import time { Date }
+import ./plan { Plan, Slice }
+import ./random_cases { Case }
+
+pub data Figures {
+  days: List<Int>,
+  pensions: List<i128>,
+  survivors: List<i128>,
+  lump_sum: i128,
+  due: i128,
+  interest: i128,
+  owed: i128,
+}
+
+const million = 1_000_000
+
+fn nearest(a: i128, b: i128) -> i128 { (2 * a + b) / (2 * b) }
+
+fn complete_months(from: Date, to: Date) -> Int {
+  (to.year - from.year) * 12 + to.month - from.month - (if to.day < from.day { 1 } else { 0 })
+}
+
+// Returns none if the lump sum can't be given.
+pub fn figures(given: Case) -> Figures? {
+  Case { plan, record, as_of } = given
+  start = record.pension_start
+  months_old = complete_months(record.born, start)
+
+  var days = List.filled(plan.slices.size, 0), hours = List.filled(plan.slices.size, i128(0))
+  for spell in record.service {
+    for date in spell.from.through(spell.to) {
+      index = plan.slices.count(slice => slice.from <= date) - 1
+      days[index] += 1
+      hours[index] += spell.hours.units
+    }
+  }
+
+  var choices = copy record.original_choices
+  changes = record.requested_changes
+  if plan.may_reopen.lump_sum { choices.lump_sum = changes.lump_sum else choices.lump_sum }
+  if plan.may_reopen.survivor and changes.survivor is some(name) { choices.survivor = name }
+  option = plan.survivor_options.filter(option => option.name == choices.survivor)[0]
+
+  var pensions = List<i128>(), survivors = List<i128>(), factors = List<i128>()
+  for index, slice in plan.slices {
+    earned = nearest(
+      hours[index] * record.final_pay.units * 100 * 100,
+      i128(record.full_time_hours.units) * plan.days_in_year.units * slice.accrual.units,
+    )
+    reduced =
+      earned - nearest(earned * reduction(slice, slice.normal_age * 12 - months_old), million)
+    pensions.push(reduced - nearest(reduced * option.cost.units, million))
+    survivors.push(nearest(reduced * option.share.units, million))
+    factors.push(slice.cash_factors.filter(row => row.age == months_old / 12)[0].factor.units)
+  }
+
+  limit = if choices.lump_sum == record.original_choices.lump_sum {
+    million
+  } else {
+    plan.max_given_up_percent.units
+  }
+
+  var lump_sum: i128 = 0, value: i128 = 0
+  for index, pension in pensions { value += nearest(pension * factors[index], 10_000) }
+  for index, edit pension in pensions {
+    match choices.lump_sum {
+      :no_cash => {}
+      :cash(cash) => {
+        if cash.units > nearest(value * limit, million) { return none }
+        lump_sum = cash.units
+        pension -= nearest(pension * cash.units, value)
+      }
+      :percent(percent) => {
+        if percent.units > limit { return none }
+        given_up = nearest(pension * percent.units, million)
+        lump_sum += nearest(given_up * factors[index], 10_000)
+        pension -= given_up
+      }
+    }
+  }
+
+  var due: i128 = 0, paid: i128 = 0, accrued: i128 = 0, is_first_increase = true
+  for date in Date { year: 2015, month: 1, day: 1 }.through(as_of) {
+    if date > start and date.day == 1 and date.month == plan.increase_month {
+      for index, slice in plan.slices {
+        var rise = increase(slice, date.year)
+        if is_first_increase and plan.prorates_first_increase {
+          rise = (rise * complete_months(start, date) + 11) / 12
+        }
+
+        pensions[index] += nearest(pensions[index] * rise, million)
+        survivors[index] += nearest(survivors[index] * rise, million)
+      }
+
+      is_first_increase = false
+    }
+
+    length = time.days_in_month(date.year, date.month)
+    pay_day = min(plan.pay_day, length)
+    if date == start { due += lump_sum }
+    if date.year == start.year and date.month == start.month {
+      if date.day == max(pay_day, start.day) {
+        due += nearest(pensions.sum() * (length - start.day + 1), 12 * length)
+      }
+    } else if date > start and date.day == pay_day {
+      due += nearest(pensions.sum(), 12)
+    }
+
+    for payment in record.payments {
+      if payment.on == date { paid += payment.amount.units }
+    }
+
+    if due > paid and date < as_of {
+      rates = plan.interest_rates.filter(rate => rate.from <= date)
+      accrued += (due - paid) * rates[rates.size - 1].percent.units
+    }
+  }
+
+  interest = nearest(accrued, 365 * million)
+  Figures { days, pensions, survivors, lump_sum, due, interest, owed: due - paid + interest }
+}
+
+fn reduction(slice: Slice, months_early: Int) -> Int {
+  if months_early <= 0 { return 0 }
+  var months = 0, percent = 0
+  for row in slice.early_reductions {
+    if months_early <= row.months_early {
+      return (
+        percent * (row.months_early - months_early) + row.percent.units * (months_early - months)
+      ) / (row.months_early - months)
+    }
+
+    months = row.months_early
+    percent = row.percent.units
+  }
+
+  panic("the cases' tables are long enough")
+}
+
+fn increase(slice: Slice, year: Int) -> Int {
+  match slice.increases {
+    :no_increases => 0
+    :fixed(percent) => percent.units
+    :by_year(rows) => rows.filter(row => row.year == year)[0].percent.units
+  }
+}

@@ -1,0 +1,120 @@
+// Makes a valid plan and record from a seed. The cases span a few years, so that spells, slices,
+// increases and payments often meet.
+import random { Rng }
+import time { Date }
+import ./money { Amount, Money, Percent, Rate }
+import ./plan {
+  CashFactor, EarlyReduction, Factor, Increases, InterestRate, MayReopen, Plan, Slice,
+  SurvivorOption, YearlyPercent,
+}
+import ./record { Changes, Choices, Hours, LumpSum, Payment, Record, Spell }
+import ./samples { day }
+
+pub data Case { plan: Plan, record: Record, as_of: Date }
+
+pub fn random_case(seed: u64) -> Case {
+  var rng = random.new(seed)
+  plan = random_plan(edit rng)
+  start = later(day("2016-01-01"), rng.below(400))
+  as_of = later(start, rng.below(1500))
+
+  var service = List<Spell>(), next = later(day("2010-01-01"), rng.below(2) * rng.below(600))
+  loop {
+    to = later(next, rng.below(2) * rng.below(900))
+    if to >= start { break }
+    service.push(Spell { from: next, to, hours: Hours.units(1 + rng.below(3750)) })
+    next = later(to, 1 + rng.below(2) * rng.below(200))
+  }
+
+  rng.shuffle(edit service)
+
+  payments = List.filled_by(rng.below(12), _ => Payment {
+    on: later(as_of, -rng.below(time.days_between(start, as_of) + 10)),
+    amount: Money.units(rng.below(200_000)),
+    kind: if rng.below(4) == 0 { :lump_sum } else { :pension },
+  })
+
+  record = Record {
+    born: later(day("1954-01-01"), rng.below(2000)),
+    pension_start: start,
+    final_pay: Money.units(2_000_000 + rng.below(8_000_000)),
+    full_time_hours: 37.5,
+    service,
+    original_choices: Choices {
+      lump_sum: random_lump_sum(edit rng),
+      survivor: "option {rng.below(2)}",
+    },
+    requested_changes: Changes {
+      lump_sum: if rng.below(2) == 0 { random_lump_sum(edit rng) } else { none },
+      survivor: if rng.below(2) == 0 { "option {rng.below(2)}" } else { none },
+    },
+    payments,
+  }
+
+  Case { plan, record, as_of }
+}
+
+fn random_plan(edit rng: Rng) -> Plan {
+  var slices = List<Slice>(), from = day("2010-01-01")
+  for _ in 0..=rng.below(4) {
+    slices.push(random_slice(edit rng, from))
+    from = later(from, 1 + rng.below(1200))
+  }
+
+  Plan {
+    days_in_year: if rng.below(2) == 0 { 365 } else { 365.25 },
+    slices,
+    increase_month: 1 + rng.below(12),
+    prorates_first_increase: rng.below(2) == 0,
+    pay_day: 1 + rng.below(31),
+    interest_rates: List.filled_by(4, at => InterestRate {
+      from: later(day("2015-01-01"), at * 500 + rng.below(300)),
+      percent: percent_below(edit rng, 9),
+    }),
+    survivor_options: List.filled_by(2, at => SurvivorOption {
+      name: "option {at}",
+      share: percent_below(edit rng, 100),
+      cost: if at == 0 { 0 } else { percent_below(edit rng, 15) },
+    }),
+    may_reopen: MayReopen { lump_sum: rng.below(2) == 0, survivor: rng.below(2) == 0 },
+    max_given_up_percent: 25,
+  }
+}
+
+fn random_slice(edit rng: Rng, from: Date) -> Slice {
+  increases: Increases = match rng.below(3) {
+    0 => :no_increases
+    1 => :fixed(percent_below(edit rng, 6))
+    else => :by_year(List.filled_by(6, at => YearlyPercent {
+      year: 2016 + at,
+      percent: percent_below(edit rng, 11),
+    }))
+  }
+
+  Slice {
+    from,
+    accrual: if rng.below(2) == 0 { 60 } else { 43.1 },
+    normal_age: 58 + rng.below(8),
+    early_reductions: [
+      EarlyReduction { months_early: 24, percent: percent_below(edit rng, 10) },
+      EarlyReduction { months_early: 120, percent: 10 + percent_below(edit rng, 40) },
+    ],
+    cash_factors: List.filled_by(9, at => CashFactor {
+      age: 56 + at,
+      factor: Factor.units(90_000 + rng.below(150_000)),
+    }),
+    increases,
+  }
+}
+
+fn random_lump_sum(edit rng: Rng) -> LumpSum {
+  match rng.below(3) {
+    0 => :no_cash
+    1 => :cash(Money.units(1 + rng.below(400_000)))
+    else => :percent(percent_below(edit rng, 27))
+  }
+}
+
+fn percent_below(edit rng: Rng, limit: Int) -> Percent { Rate.units(rng.below(limit * 10_000)) }
+
+fn later(date: Date, days: Int) -> Date { date.plus_days(days) else panic("the cases are modern") }

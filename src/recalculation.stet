@@ -1,0 +1,43 @@
+// The library's way in: recalculates one retiree's pension and arrears.
+import json { Json }
+import time { Date }
+import ./arrears { Arrears }
+import ./money { Amount }
+import ./pension { Pension }
+import ./plan { Plan }
+import ./record { Record }
+
+pub data Recalculation is Json {
+  as_of: Date,
+  pension: Pension,
+  // The retiree's pension for a whole month, at the rate in force on `as_of`.
+  monthly: Amount,
+  arrears: Arrears,
+}
+
+// Works out the pension and the arrears as they stand on `as_of`. It fails with a Refusal if the
+// plan and the record don't fit together, or with TooLarge.
+pub fn recalculate(plan: Plan, record: Record, as_of: Date) -> Recalculation {
+  claim if succeeds { pension.keeps_the_rules(result.pension, plan, record, as_of) }
+  claim if succeeds {
+    arrears.is_balanced(result.arrears, result.pension, record.payments)
+  }
+
+  // Whatever else is asked for, cash that was chosen stays the same unless the plan reopens it.
+  claim if succeeds
+      and not plan.may_reopen.lump_sum
+      and record.original_choices.lump_sum is :cash(cash) {
+    result.arrears.lump_sum.due == cash
+  }
+
+  // Interest never takes anything away.
+  claim if succeeds { result.arrears.owed >= result.arrears.shortfall }
+
+  rebuilt = pension.rebuild(plan, record, as_of)
+  Recalculation {
+    as_of,
+    monthly: arrears.monthly(rebuilt.now.pension),
+    arrears: arrears.work_out(plan, rebuilt, record.payments, as_of),
+    pension: rebuilt,
+  }
+}

@@ -1,0 +1,66 @@
+import ./model { Figures }
+import ./money { Money, TooLarge }
+import ./random_cases { Case, random_case }
+import ./record { Payment }
+import ./refusal { Refusal }
+import ./samples { day, plain_record, plain_slice, plan_of }
+
+// Returns none if the lump sum is refused, which is the only refusal that a random case can get.
+fn tried(given: Case) -> Recalculation? {
+  recalculate(given.plan, given.record, given.as_of) catch e {
+    expect e is Refusal(:lump_sum_exceeds_pension(_) | :new_lump_sum_above_limit)
+    none
+  }
+}
+
+fn figures_of(found: Recalculation) -> Figures {
+  Figures {
+    days: found.pension.slices.map(part => part.earning.days),
+    pensions: found.pension.slices.map(part => i128(part.now.pension.units)),
+    survivors: found.pension.slices.map(part => i128(part.now.survivor.units)),
+    lump_sum: found.pension.lump_sum.units,
+    due: found.arrears.total.due.units,
+    interest: found.arrears.interest.units,
+    owed: found.arrears.owed.units,
+  }
+}
+
+test "it agrees with a day-by-day model" (seed: u64) {
+  given = random_case(seed)
+  expect tried(given).map(found => figures_of(found)) == model.figures(given)
+}
+
+test "the yearly accounts and the lump sum add up to the totals" (seed: u64) {
+  found = tried(random_case(seed))?.arrears else return
+  expect found.years.sum(year => year.due) + found.lump_sum.due == found.total.due
+  expect found.years.sum(year => year.paid) + found.lump_sum.paid == found.total.paid
+}
+
+test "a retiree who was paid correctly is owed nothing" (seed: u64) {
+  var given = random_case(seed)
+  found = tried(given) else return
+  given.record.payments =
+    found.arrears.installments.map(due => Payment { on: due.on, amount: due.amount })
+  given.record.payments.push(Payment {
+    on: found.pension.start,
+    amount: found.pension.lump_sum,
+    kind: :lump_sum,
+  })
+
+  expect tried(given)?.arrears is some(Arrears { shortfall: 0, interest: 0, owed: 0, .. })
+}
+
+test "changing one slice's increases leaves the others alone" (seed: u64) {
+  var given = random_case(seed)
+  before = tried(given) else return
+  given.plan.slices[0].increases = :fixed(50)
+  after = tried(given) else panic("increases don't affect the lump sum")
+  expect after.pension.slices[1..] == before.pension.slices[1..]
+}
+
+test "figures that are too large to hold are refused" {
+  plan = plan_of([plain_slice("2000-01-01")])
+  record = Record { ..plain_record(), final_pay: Money.units(Int.max_value()) }
+  expect recalculate(plan, record, day("2021-01-01")) succeeds
+  expect recalculate(plan, record, day("2024-01-01")) fails TooLarge {}
+}
