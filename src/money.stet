@@ -3,6 +3,13 @@
 pub type Money = Decimal(2)
 pub type Amount = Money where it >= 0
 
+// A currency's name is the plural of its main unit.
+pub table Currency | main_unit: Str | small_unit: Str | small_units: Str {
+  pounds           | "pound"        | "penny"         | "pence"
+  dollars          | "dollar"       | "cent"          | "cents"
+  euros            | "euro"         | "cent"          | "cents"
+}
+
 // A number of percent, so 2.5 is one fortieth.
 pub type Rate = Decimal(4)
 pub type Percent = Rate where 0 <= it <= 100
