@@ -1,4 +1,5 @@
 {
+  "currency": "pounds",
   "slices": [
     {
       "from": "1980-01-01",

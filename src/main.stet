@@ -1,12 +1,13 @@
-// The command that drives the library. It reads a plan and a record, and prints the recalculation.
+// The command that drives the library. It reads a plan and a record, and prints the explanation.
 import cli
 import io
 import json { Json }
 import system
 import time { Date }
+import ./explanation
 import ./money { TooLarge }
 import ./plan { Plan }
-import ./recalculation
+import ./recalculation { Recalculation }
 import ./record { Record }
 import ./refusal { Refusal }
 
@@ -14,10 +15,15 @@ import ./refusal { Refusal }
 data Options {
   plan: cli.File,
   record: cli.File,
-  as_of: Date,  // the day to calculate up to, such as 2027-01-08
+  as_of: Date,                // the day to calculate up to, such as 2027-01-08
+  show: Show = :explanation,  // what to print
 }
 
-Options is cli.Cli { plan as "PLAN", record as "RECORD", as_of as "--as-of DATE" }
+type Show = explanation | summary | json
+
+Options is cli.Cli {
+  plan as "PLAN", record as "RECORD", as_of as "--as-of DATE", show as "--show"
+}
 
 // A run that can't go on, with the message for the user.
 data Stop { exit_code: u8, message: Text }
@@ -26,6 +32,14 @@ data Stop { exit_code: u8, message: Text }
 fn load<T: Json + Owned>(file: cli.File) -> T {
   contents = io.read(file.path()) catch e { fail Stop { exit_code: 2, message: "{e}" } }
   json.decode_strict<T>(contents) catch e { fail Stop { exit_code: 2, message: "{file}: {e}" } }
+}
+
+fn output_for(found: Recalculation, show: Show) -> Text {
+  match show {
+    :explanation => explanation.text(explanation.explain(found))
+    :summary => explanation.text([explanation.summary(found)])
+    :json => json.pretty(json.encode(found)) + "\n"
+  }
 }
 
 fn run(options: Options) {
@@ -40,7 +54,7 @@ fn run(options: Options) {
     fail Stop { exit_code: 1, message }
   }
 
-  output = json.pretty(json.encode(found)) + "\n"
+  output = output_for(found, options.show)
   io.with_stdout(add => add(output)) catch e {
     fail Stop { exit_code: 3, message: "the output is incomplete: {e.text()}" }
   }

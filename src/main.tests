@@ -4,6 +4,7 @@ import ./recalculation { Recalculation }
 
 const example_plan: Str = embed "../examples/plan.json"
 const example_record: Str = embed "../examples/record.json"
+const example_explanation: Str = embed "../examples/explanation.txt"
 
 const example = "plan record --as-of 2027-01-08"
 
@@ -24,10 +25,18 @@ fn complaint(file: Str, piece: Str, replacement: Str) -> Text {
 
 test "the example's figures" with scenarios {
   with_tool(() => {
-    found = json.decode<Recalculation>(run_command(example).stdout)
+    found = json.decode<Recalculation>(run_command("{example} --show json").stdout)
     expect found.pension.slices.map(part => part.earning.earned) == [3217.6, 2592, 9003.4]
     expect (found.pension.now.pension, found.pension.lump_sum) == (11_254, 37_897.1)
     expect (found.arrears.interest, found.arrears.owed) == (978.87, 7886.17)
+  })
+}
+
+test "the example's explanation, whose first passage is the summary" with scenarios {
+  with_tool(() => {
+    expect run_command(example) == CommandResult { stdout: example_explanation }
+    (summary, _) = example_explanation.cut_text("\n\n")
+    expect run_command("{example} --show summary") == CommandResult { stdout: "{summary}\n" }
   })
 }
 
@@ -69,7 +78,7 @@ test "a file that can't be read exits with 2, and says where" with scenarios {
       == CommandResult { exit_code: 2, stderr: "put-right: \"x\": no such file or folder\n" }
     expect run_command("plan record").exit_code == 2
     expect complaint("plan", "pay_day", "payday")
-      == "2 plan: line 35: payday isn't allowed here. Did you mean pay_day?"
+      == "2 plan: line 36: payday isn't allowed here. Did you mean pay_day?"
     expect complaint("plan", "2005-04-06", "1997-04-06")
       == `2 plan: "slices": needs at least one slice, and each must begin after the one before`
     expect complaint("plan", "2026", "2025")

@@ -1,9 +1,10 @@
 // The plan's tables.
 import json { Json }
 import time { Date, Day, Month, Year }
-import ./money { Percent }
+import ./money { Currency, Percent }
 
 pub data Plan is Json {
+  currency: Currency,
   // How many days of full-time service make a year.
   days_in_year: DaysInYear = 365.25,
   slices: Slices,

@@ -62,6 +62,7 @@ fn random_plan(edit rng: Rng) -> Plan {
   }
 
   Plan {
+    currency: :pounds,
     days_in_year: if rng.below(2) == 0 { 365 } else { 365.25 },
     slices,
     increase_month: 1 + rng.below(12),

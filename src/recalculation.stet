@@ -2,13 +2,16 @@
 import json { Json }
 import time { Date }
 import ./arrears { Arrears }
-import ./money { Amount }
+import ./money { Amount, Currency }
 import ./pension { Pension }
 import ./plan { Plan }
-import ./record { Record }
+import ./record { Hours, Record }
 
 pub data Recalculation is Json {
   as_of: Date,
+  currency: Currency,
+  final_pay: Amount,
+  full_time_hours: Hours,
   pension: Pension,
   // The retiree's pension for a whole month, at the rate in force on `as_of`.
   monthly: Amount,
@@ -36,6 +39,9 @@ pub fn recalculate(plan: Plan, record: Record, as_of: Date) -> Recalculation {
   rebuilt = pension.rebuild(plan, record, as_of)
   Recalculation {
     as_of,
+    currency: plan.currency,
+    final_pay: record.final_pay,
+    full_time_hours: record.full_time_hours,
     monthly: arrears.monthly(rebuilt.now.pension),
     arrears: arrears.work_out(plan, rebuilt, record.payments, as_of),
     pension: rebuilt,

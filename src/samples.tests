@@ -15,6 +15,7 @@ pub fn plain_slice(from: Str) -> Slice {
 
 pub fn plan_of(take slices: Slices) -> Plan {
   Plan {
+    currency: :pounds,
     slices,
     increase_month: 4,
     pay_day: 31,

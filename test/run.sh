@@ -2,7 +2,8 @@
 # Tests the output and exit codes of the built program, $PROGRAM. It runs in an empty folder.
 set -eu
 
-cp "$(dirname "$0")"/../examples/*.json .
+examples=$(dirname "$0")/../examples
+cp "$examples"/*.json .
 
 # Runs the program, saves what it prints in the files out and err, and checks its exit code.
 expect_exit() {
@@ -21,6 +22,9 @@ expect_text() {
 }
 
 expect_exit 0 plan.json record.json --as-of 2027-01-08
+diff "$examples/explanation.txt" out
+
+expect_exit 0 plan.json record.json --as-of 2027-01-08 --show json
 expect_text out '"owed": 7886.17'
 
 expect_exit 1 plan.json record.json --as-of 2027-04-01

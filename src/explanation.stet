@@ -1,0 +1,238 @@
+// Explains a recalculation to someone who is listening to it. The answer comes first, and no
+// sentence has more than one sum of money.
+//
+// Every figure is read from the Recalculation. Don't add, subtract or round here, or what's heard
+// could differ from what's paid.
+import ./arrears { Arrears }
+import ./choices { Outcome }
+import ./increases { Increase }
+import ./money { Amount }
+import ./number_words
+import ./pension { SlicePension }
+import ./recalculation { Recalculation }
+import ./speech
+
+pub type Topic = summary | arrears | lump_sum | survivor | slices | slice | years
+
+// A reader can pause between passages, or let the listener choose among them by topic.
+pub data Passage { topic: Topic, sentences: List<Text> }
+
+pub fn explain(found: Recalculation) -> List<Passage> {
+  // The retiree hears slices called parts, and hears nothing of those without service.
+  parts = found.pension.slices.filter(part => not part.earning.service.is_empty())
+
+  var passages: List<Passage> = [
+    summary(found),
+    about_arrears(found),
+    about_lump_sum(found),
+    about_survivor(found),
+    about_parts(found, parts.size),
+  ]
+  for index, part in parts { passages.push(about_part(found, part, index + 1)) }
+  if not found.arrears.years.is_empty() { passages.push(about_years(found)) }
+  passages
+}
+
+// Puts each sentence on a line, with a blank line between passages.
+pub fn text(passages: [Passage]) -> Text {
+  passages.map(passage => passage.sentences.join("\n") + "\n").join("\n")
+}
+
+pub fn summary(found: Recalculation) -> Passage {
+  Arrears { owed, shortfall, interest, .. } = found.arrears
+  var said: List<Text> = [
+    "Your pension has been worked out again from your corrected service record.",
+    "These figures are as of {speech.date(found.as_of)}.",
+  ]
+  if owed > 0 {
+    said.push("The plan owes you {say(found, owed)}.")
+    if interest > 0 and shortfall >= 0 {
+      said.push("That includes interest of {say(found, interest)}.")
+    }
+  } else if owed < 0 {
+    said.push("You have been overpaid by {say(found, -owed)}.")
+    said.push("This calculation does not decide whether you must pay any of it back.")
+  } else {
+    said.push("Nothing is owed either way.")
+  }
+
+  said.push("Your corrected pension is {say(found, found.pension.now.pension)} a year.")
+  said.push("That is {say(found, found.monthly)} a month.")
+  Passage { topic: :summary, sentences: said }
+}
+
+fn about_arrears(found: Recalculation) -> Passage {
+  Arrears { total, shortfall, interest, owed, .. } = found.arrears
+  var said: List<Text> = [
+    "Here is how your payments add up.",
+    "Your pension began on {speech.date(found.pension.start)}.",
+    "In all, you should have been paid {say(found, total.due)}.",
+    "In all, you were paid {say(found, total.paid)}.",
+  ]
+  if shortfall > 0 {
+    said.push("So you were paid {say(found, shortfall)} too little.")
+  }
+
+  if shortfall < 0 {
+    said.push("So you were paid {say(found, -shortfall)} too much.")
+  }
+
+  if interest == 0 {
+    said.push("There is no interest to add.")
+  } else {
+    said.push("Interest on the money you had to wait for comes to {say(found, interest)}.")
+    if owed > 0 {
+      said.push("With that interest, you are owed {say(found, owed)}.")
+    }
+
+    if owed < 0 {
+      said.push("That interest brings the overpayment down to {say(found, -owed)}.")
+    }
+
+    if owed == 0 { said.push("That interest cancels the overpayment.") }
+  }
+
+  Passage { topic: :arrears, sentences: said }
+}
+
+fn about_lump_sum(found: Recalculation) -> Passage {
+  choices = found.pension.choices
+  var said: List<Text> = ["Next is your lump sum."]
+  said.append(about_outcome(choices.lump_sum_outcome))
+  said.push(match choices.lump_sum {
+    :no_cash => "You chose not to take a lump sum."
+    :cash(_) => "You chose a fixed sum of cash."
+    :percent(percent) => "You chose to give up {speech.percent(percent)} of your pension for cash."
+  })
+
+  account = found.arrears.lump_sum
+  if account.due > 0 {
+    said.push("Your lump sum comes to {say(found, account.due)}.")
+  }
+
+  if account.due > 0 or account.paid > 0 {
+    said.push("As a lump sum, you were paid {say(found, account.paid)}.")
+  }
+
+  Passage { topic: :lump_sum, sentences: said }
+}
+
+fn about_survivor(found: Recalculation) -> Passage {
+  option = found.pension.choices.survivor
+  var said: List<Text> = ["Next is the pension for your survivor, if you die before them."]
+  said.append(about_outcome(found.pension.choices.survivor_outcome))
+  if option.share == 0 {
+    said.push("You chose to leave no survivor's pension.")
+  } else {
+    said.push("Your survivor's share is {speech.percent(option.share)}.")
+    said.push("It is a share of the pension you would have had without giving any up.")
+    said.push(
+      "At present, your survivor would get {say(found, found.pension.now.survivor)} a year."
+    )
+  }
+
+  if option.cost > 0 {
+    said.push("This choice costs you {speech.percent(option.cost)} of your pension.")
+  }
+
+  Passage { topic: :survivor, sentences: said }
+}
+
+fn about_outcome(outcome: Outcome) -> List<Text> {
+  match outcome {
+    :unchanged => ["Your original choice stands."]
+    :reopened => [
+      "The plan let you choose again.",
+      "Your new choice applies from the day your pension began.",
+    ]
+    :change_denied => [
+      "You asked to change your choice, but the plan does not allow that.",
+      "Your original choice stands.",
+    ]
+  }
+}
+
+fn about_parts(found: Recalculation, count: Size) -> Passage {
+  if count == 0 {
+    return Passage { topic: :slices, sentences: ["Your corrected record shows no service."] }
+  }
+
+  var said: List<Text> = ["Your pension has {speech.count(count, "part", "parts")}."]
+  if count > 1 {
+    said.push("Each part was earned in a different period, and has its own rules.")
+  }
+
+  said.push("Your pension is based on full-time pay of {say(found, found.final_pay)} a year.")
+  said.push("Full time is {speech.hours(found.full_time_hours)} a week.")
+  Passage { topic: :slices, sentences: said }
+}
+
+fn about_part(found: Recalculation, part: SlicePension, number: Size) -> Passage {
+  earning = part.earning
+  var said: List<Text> = ["Here is part {number_words.text(number)}."]
+  for spell in earning.service {
+    said.push("You worked from {speech.date(spell.from)} to {speech.date(spell.to)}.")
+    said.push(
+      if spell.hours == found.full_time_hours {
+        "That was full time."
+      } else {
+        "That was part time, at {speech.hours(spell.hours)} a week."
+      }
+    )
+  }
+
+  said.push("This part covers {speech.count(earning.days, "calendar day", "calendar days")}.")
+  said.push("It earned you {say(found, earning.earned)} a year.")
+  if earning.early_percent > 0 {
+    said.push("You took it {speech.count(earning.months_early, "month", "months")} early.")
+    said.push("So it is reduced by {speech.percent(earning.early_percent)}.")
+    said.push("That takes off {say(found, earning.early_reduction)} a year.")
+  }
+
+  if part.given_up_for_survivor > 0 {
+    said.push(
+      "Providing for your survivor takes off {say(found, part.given_up_for_survivor)} a year."
+    )
+  }
+
+  if part.given_up_for_cash > 0 {
+    said.push("Your lump sum takes off {say(found, part.given_up_for_cash)} a year.")
+  }
+
+  said.push("So this part began at {say(found, part.at_start.pension)} a year.")
+  if part.increases.is_empty() {
+    said.push("It has had no increases.")
+  } else {
+    for run in part.increases.chunks_by(increase => increase.percent) {
+      said.push(about_increases(run))
+    }
+
+    said.push("This part is now {say(found, part.now.pension)} a year.")
+  }
+
+  Passage { topic: :slice, sentences: said }
+}
+
+// `run` is one or more years in a row that had the same increase.
+fn about_increases(run: [Increase]) -> Text {
+  first = speech.year(run[0].on.year)
+  last = speech.year(run[run.size - 1].on.year)
+  when = if run.size == 1 { "In {first}" } else { "Each year from {first} through {last}" }
+  if run[0].percent == 0 {
+    "{when}, it did not rise."
+  } else {
+    "{when}, it rose by {speech.percent(run[0].percent)}."
+  }
+}
+
+fn about_years(found: Recalculation) -> Passage {
+  var said: List<Text> = ["Last, here are your monthly payments, added up for each year."]
+  for account in found.arrears.years {
+    said.push("In {speech.year(account.year)}, you were due {say(found, account.due)}.")
+    said.push("That year, you were paid {say(found, account.paid)}.")
+  }
+
+  Passage { topic: :years, sentences: said }
+}
+
+fn say(found: Recalculation, amount: Amount) -> Text { speech.amount(amount, found.currency) }
