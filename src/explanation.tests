@@ -155,3 +155,10 @@ test "a record without service is explained" {
     == [:summary, :arrears, :lump_sum, :survivor, :slices]
   expect text(explain(found)).ends_with("Your corrected record shows no service.\n")
 }
+
+test "a retiree who left no survivor's pension is told so" {
+  var plan = plan_of([plain_slice("2000-01-01")])
+  plan.survivor_options[0].share = 0
+  found = recalculation.recalculate(plan, plain_record(), day("2020-01-01"))
+  expect about_survivor(found).sentences.last() == "You chose to leave no survivor's pension."
+}
