@@ -21,6 +21,7 @@ pub data Earning is Json {
 // Returns one Earning for each of the plan's slices, in the same order.
 pub fn earnings(plan: Plan, record: Record) -> List<Earning> {
   claim if succeeds { result.size == plan.slices.size }
+  claim if succeeds { service.has_each_day_once(record.service, plan.slices) }
   claim if succeeds {
     every index, each_earning in result {
       service.is_service_of_slice(each_earning.service, plan.slices, index, record.service)

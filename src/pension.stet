@@ -55,6 +55,7 @@ fn timing_of(plan: Plan, record: Record, as_of: Date) -> Timing {
 // Whether each slice has its own days and its own increases, and the right choices were applied.
 pub spec fn keeps_the_rules(pension: Pension, plan: Plan, record: Record, as_of: Date) -> Bool {
   pension.slices.size == plan.slices.size
+    and service.has_each_day_once(record.service, plan.slices)
     and (every index, part in pension.slices {
       service.is_service_of_slice(part.earning.service, plan.slices, index, record.service)
         and has_own_increases(part, plan.slices[index], timing_of(plan, record, as_of))

@@ -9,8 +9,10 @@ pub spec fn covers(spell: Spell, day: Int) -> Bool {
   spell.from.day_number() <= day <= spell.to.day_number()
 }
 
-pub spec fn is_worked(spells: [Spell], day: Int) -> Bool {
-  any spell in spells { covers(spell, day) }
+// Whether no day is in two spells, and none is too early to have a slice.
+pub spec fn has_each_day_once(spells: [Spell], slices: Slices) -> Bool {
+  (every day: Int { spells.count(spell => covers(spell, day)) <= 1 })
+    and every spell in spells { slices[0].from.day_number() <= spell.from.day_number() }
 }
 
 pub spec fn is_in_slice(slices: [Slice], index: Int, day: Int) -> Bool {
@@ -19,7 +21,7 @@ pub spec fn is_in_slice(slices: [Slice], index: Int, day: Int) -> Bool {
     and (index + 1 == slices.size or day < slices[index + 1].from.day_number())
 }
 
-pub spec fn are_apart(spells: [Spell]) -> Bool {
+spec fn are_apart(spells: [Spell]) -> Bool {
   every later in 0..spells.size, earlier in 0..later {
     spells[earlier].to.day_number() < spells[later].from.day_number()
   }
@@ -57,9 +59,7 @@ pub proof fn each_day_has_one_slice(slices: Slices, day: Int) {
 // twice.
 pub fn checked_spells(slices: Slices, record: Record) -> List<Spell> {
   claim if succeeds { is_permutation(result, record.service) and are_apart(result) }
-  claim if succeeds {
-    every spell in result { slices[0].from.day_number() <= spell.from.day_number() }
-  }
+  claim if succeeds { has_each_day_once(record.service, slices) }
 
   spells = record.service.sorted_by(spell => spell.from.day_number())
   for at, spell in spells {
@@ -75,7 +75,18 @@ pub fn checked_spells(slices: Slices, record: Record) -> List<Spell> {
     }
   }
 
+  prove every day: Int { spells.count(spell => covers(spell, day)) <= 1 } by {
+    apart_spells_share_no_day(spells, day)
+  }
+
   spells
+}
+
+proof fn apart_spells_share_no_day(spells: [Spell], day: Int) {
+  require are_apart(spells)
+  claim spells.count(spell => covers(spell, day)) <= 1
+
+  if spells.size > 0 { apart_spells_share_no_day(spells[..spells.size - 1], day) }
 }
 
 // Returns the parts of the spells that fall in one slice.
