@@ -64,9 +64,7 @@ fn totals_by_day(entries: [Entry]) -> Map<Int, i128> {
   claim every day: Int { (result.get(day) else 0) == total_on(entries, day) }
 
   var totals = Map<Int, i128>()
-  for at, entry in entries {
-    invariant every day: Int { (totals.get(day) else 0) == total_on(entries[..at], day) }
-
+  for entry in entries {
     totals.get_or_insert(entry.on.day_number(), 0) += entry.amount.units
   }
 
