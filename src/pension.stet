@@ -35,7 +35,7 @@ pub data SlicePension is Json {
 // Whether `part` was raised by the slice's own table, from its own starting amounts. A slice
 // without service pays nothing, and isn't raised.
 spec fn has_own_increases(part: SlicePension, slice: Slice, timing: Timing) -> Bool {
-  part.now == increases.latest(part.at_start, part.increases)
+  part.now == (part.increases.last()?.after else part.at_start)
     and if part.earning.service.is_empty() {
       part.increases.is_empty()
     } else {
@@ -43,22 +43,20 @@ spec fn has_own_increases(part: SlicePension, slice: Slice, timing: Timing) -> B
     }
 }
 
-fn timing_of(plan: Plan, record: Record, as_of: Date) -> Timing {
-  Timing {
+// Whether each slice has its own days and its own increases, and the right choices were applied.
+pub spec fn keeps_the_rules(pension: Pension, plan: Plan, record: Record, as_of: Date) -> Bool {
+  timing = Timing {
     start: record.pension_start,
     as_of,
     month: plan.increase_month,
     prorates_first: plan.prorates_first_increase,
   }
-}
 
-// Whether each slice has its own days and its own increases, and the right choices were applied.
-pub spec fn keeps_the_rules(pension: Pension, plan: Plan, record: Record, as_of: Date) -> Bool {
   pension.slices.size == plan.slices.size
     and service.has_each_day_once(record.service, plan.slices)
     and (every index, part in pension.slices {
       service.is_service_of_slice(part.earning.service, plan.slices, index, record.service)
-        and has_own_increases(part, plan.slices[index], timing_of(plan, record, as_of))
+        and has_own_increases(part, plan.slices[index], timing)
     })
     and pension.now.pension.units == pension.slices.sum(part => part.now.pension.units)
     and choices.follows_the_plan(pension.choices, plan, record)
@@ -89,7 +87,13 @@ pub fn rebuild(plan: Plan, record: Record, as_of: Date) -> Pension {
     limit,
   )
 
-  timing = timing_of(plan, record, as_of)
+  timing = Timing {
+    start: record.pension_start,
+    as_of,
+    month: plan.increase_month,
+    prorates_first: plan.prorates_first_increase,
+  }
+
   var slices = List<SlicePension>()
   for index, slice in plan.slices {
     slices.push(
