@@ -21,3 +21,28 @@ SPEC.md names no plan, so each of these was decided here. Check them against a r
 4. I'm owed what I should have had, less what I was paid, plus interest. I'm never charged interest.
 5. Every figure that I hear is exactly the figure that was calculated.
 6. If a table lacks something that my pension needs, the case is refused. Nothing is guessed.
+
+## Other rules
+- Each amount is rounded to the nearest penny where it's worked out, and a half rounds up. Later
+  steps use the rounded amount. Interest is rounded once, at the end.
+- Age is counted in complete months, so starting a day before the normal age is a month early.
+  Someone born on February 29 has their birthday on March 1 in other years.
+- Between two rows of a table of reductions, the percent lies on a straight line. That and a
+  prorated increase are rounded to four places in the retiree's favor.
+- A late start earns no uplift. Final pay is used as given, so revalue it first for someone who left
+  before their pension began.
+- An increase that falls on the pension's first day doesn't apply.
+- The first month is paid for its days from the start, and is never due before the start. The month
+  of the calculation counts only once its pay day has come, so a payment that was made early for it
+  counts as overpaid until then.
+- A day's interest is 1/365 of the yearly rate, even in a leap year. The day of the calculation
+  earns none.
+- The lump sum and the pension share one balance, so too much of one offsets too little of the
+  other. Interest that was earned during a shortfall is set against any later overpayment.
+- A table needs only the rows that the case uses. A slice without service needs none, and isn't
+  mentioned in the explanation, which calls the other slices parts and numbers them from one.
+- Asking for the choice that was already made isn't a change. A change that the plan doesn't allow
+  is explained, and the rest is still worked out. A reopened lump sum above the limit is refused.
+- A case is refused if spells overlap or exceed full time, if service is before birth, before the
+  first slice or not before the pension's start, or if the start or a payment is after the date of
+  the calculation.
