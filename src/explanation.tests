@@ -1,8 +1,8 @@
 import ./listener { Heard, hear }
-import ./money { Money }
+import ./money { Currency, Money, Percent }
 import ./number_words { Count }
 import ./random_cases { random_case }
-import ./record { Payment, Record }
+import ./record { Hours, Payment, Record }
 import ./samples { day, plain_record, plain_slice, plan_of }
 
 // Checks the passages that are about the whole pension. For each wording, it has the figure that a
@@ -46,7 +46,7 @@ fn check_part(passage: Passage, part: SlicePension, number: Int, found: Recalcul
   earning = part.earning
   var spells = List<Text>(), rises = List<Text>()
   for sentence in passage.sentences {
-    Heard { wording, figures } = hear(sentence)
+    Heard { wording, figures } = hear(sentence, found.currency)
     if wording == "You worked from @ to @" {
       spells.append(figures)
     } else if wording == "That was full time"
@@ -91,11 +91,11 @@ fn check_figures(found: Recalculation) {
       check_part(passage, parts[parts_heard], parts_heard + 1, found)
       parts_heard += 1
     } else if passage.topic is :years {
-      expect passage.sentences.flat_map(sentence => hear(sentence).figures)
+      expect passage.sentences.flat_map(sentence => hear(sentence, found.currency).figures)
         == found.arrears.years.flat_map(year => ["{year.year}", "{year.due}", "{year.paid}"])
     } else {
       for sentence in passage.sentences {
-        Heard { wording, figures } = hear(sentence)
+        Heard { wording, figures } = hear(sentence, found.currency)
         expect figures == meant(wording, found)
       }
     }
@@ -110,19 +110,36 @@ fn recalculated(seed: u64) -> Recalculation? {
 }
 
 test "every figure that's heard is the one that was calculated" (seed: u64) {
-  check_figures(recalculated(seed) else return)
+  found = recalculated(seed) else return
+  expect found.currency == random_case(seed).plan.currency
+  check_figures(found)
 }
 
-test "any sum of money is heard as it is" (hundredths: Count) {
+test "any sum of money is heard as it is" (hundredths: Count, currency: Currency) {
   amount = Money.units(hundredths)
-  expect hear(speech.amount(amount, :pounds)) == Heard { wording: "$", figures: ["{amount}"] }
+  expect hear(speech.amount(amount, currency), currency)
+    == Heard { wording: "$", figures: ["{amount}"] }
+}
+
+test "any percent or number of hours is heard as it is" (percent: Percent, hours: Hours) {
+  expect hear(speech.percent(percent), :pounds)
+    == Heard { wording: "# percent", figures: [digits(percent)] }
+  expect hear(speech.hours(hours), :pounds).figures == [digits(hours)]
+}
+
+test "every year, and every day of a leap year, is heard as it is" {
+  new_years = List.filled_by(10_000, year => day("{year.zero_pad(4)}-01-01"))
+  for date in new_years + day("2020-01-01").through(day("2020-12-31")) {
+    expect hear(speech.date(date), :pounds) == Heard { wording: "@", figures: ["{date}"] }
+  }
 }
 
 test "sentences are short, have one sum of money at most, and have no digits or symbols" (
   seed: u64,
 ) {
-  for sentence in explain(recalculated(seed) else return).flat_map(passage => passage.sentences) {
-    wording = hear(sentence).wording
+  found = recalculated(seed) else return
+  for sentence in explain(found).flat_map(passage => passage.sentences) {
+    wording = hear(sentence, found.currency).wording
     expect wording.words().count() <= 15 and wording.count("$") <= 1
     expect sentence.bytes.all(byte => byte.is_letter() or " ,.'-".has(byte))
   }

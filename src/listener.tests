@@ -1,5 +1,6 @@
 // Hears a sentence as a person would, and writes its figures down in digits. It shares nothing with
 // the code that speaks them.
+import ./money { Currency }
 
 // `wording` is the sentence with a mark for each figure: $ for money, @ for a date, # for the rest.
 pub data Heard { wording: Text, figures: List<Text> }
@@ -40,14 +41,33 @@ table scale(word: Str) -> Int? {
   else          => none
 }
 
-type Ear { words: List<Text>, at: Int = 0 }
+table main_unit(currency: Currency, count: Int) -> Str {
+  :pounds  | 1 => "pound"
+  :pounds  | _ => "pounds"
+  :dollars | 1 => "dollar"
+  :dollars | _ => "dollars"
+  :euros   | 1 => "euro"
+  :euros   | _ => "euros"
+}
+
+table small_unit(currency: Currency, count: Int) -> Str {
+  :pounds            | 1 => "penny"
+  :pounds            | _ => "pence"
+  :dollars or :euros | 1 => "cent"
+  :dollars or :euros | _ => "cents"
+}
+
+type Ear { words: List<Text>, currency: Currency, at: Int = 0 }
 
 fn Ear.peek(self, ahead: Int = 0) -> Text { @words.get(@at + ahead) else "" }
 
 fn Ear.number(edit self) -> Int? {
   var group = try below_hundred(@peek()), total = 0
   @at += 1
-  if below_hundred(@peek()) is some(rest) {  // A year, such as "twenty sixteen".
+
+  // A year, such as "twenty sixteen" or "nineteen oh five".
+  if @peek() == "oh" { @at += 1 }
+  if below_hundred(@peek()) is some(rest) {
     @at += 1
     return group * 100 + rest
   }
@@ -78,18 +98,19 @@ fn Ear.figure(edit self) -> (Text, Text)? {
   }
 
   number = try @number()
-  if @peek() is "penny" | "pence" {
+  if @peek() == small_unit(@currency, number) {
     @at += 1
     return ("$", "0.{number.zero_pad(2)}")
   }
 
-  if @peek() is "pound" | "pounds" {
+  if @peek() == main_unit(@currency, number) {
     @at += 1
     if @peek() != "and" { return ("$", "{number}.00") }
     @at += 1
-    pence = try @number()
+    hundredths = try @number()
+    if @peek() != small_unit(@currency, hundredths) { return none }
     @at += 1
-    return ("$", "{number}.{pence.zero_pad(2)}")
+    return ("$", "{number}.{hundredths.zero_pad(2)}")
   }
 
   var digits = "{number}"
@@ -105,9 +126,11 @@ fn Ear.figure(edit self) -> (Text, Text)? {
   ("#", digits)
 }
 
-pub fn hear(sentence: Str) -> Heard {
+// Only a sum in `currency` is heard as money.
+pub fn hear(sentence: Str, currency: Currency) -> Heard {
   var ear = Ear {
     words: sentence.trim_suffix(".").replace(",", " ,").words().map(word => copy word),
+    currency,
   }
 
   var wording = List<Text>(), figures = List<Text>()

@@ -2,7 +2,7 @@
 // increases and payments often meet.
 import random { Rng }
 import time { Date }
-import ./money { Amount, Money, Percent, Rate }
+import ./money { Amount, Currency, Money, Percent, Rate }
 import ./plan {
   CashFactor, EarlyReduction, Factor, Increases, InterestRate, MayReopen, Plan, Slice,
   SurvivorOption, YearlyPercent,
@@ -62,7 +62,7 @@ fn random_plan(edit rng: Rng) -> Plan {
   }
 
   Plan {
-    currency: :pounds,
+    currency: Currency.all[rng.below(Currency.all.size)],
     days_in_year: if rng.below(2) == 0 { 365 } else { 365.25 },
     slices,
     increase_month: 1 + rng.below(12),
