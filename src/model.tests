@@ -8,6 +8,8 @@ pub data Figures {
   days: List<Int>,
   pensions: List<i128>,
   survivors: List<i128>,
+  survivor: i128,
+  monthly: i128,
   lump_sum: i128,
   due: i128,
   interest: i128,
@@ -66,7 +68,7 @@ pub fn figures(given: Case) -> Figures? {
   for index, pension in pensions { value += nearest(pension * factors[index], 10_000) }
   for index, edit pension in pensions {
     match choices.lump_sum {
-      :no_cash => {}
+      :no_cash | :cash(0) => {}
       :cash(cash) => {
         if cash.units > nearest(value * limit, million) { return none }
         lump_sum = cash.units
@@ -119,7 +121,17 @@ pub fn figures(given: Case) -> Figures? {
   }
 
   interest = nearest(accrued, 365 * million)
-  Figures { days, pensions, survivors, lump_sum, due, interest, owed: due - paid + interest }
+  Figures {
+    days,
+    pensions,
+    survivors,
+    survivor: survivors.sum(),
+    monthly: nearest(pensions.sum(), 12),
+    lump_sum,
+    due,
+    interest,
+    owed: due - paid + interest,
+  }
 }
 
 fn reduction(slice: Slice, months_early: Int) -> Int {

@@ -18,11 +18,13 @@ pub fn random_case(seed: u64) -> Case {
   start = later(day("2016-01-01"), rng.below(400))
   as_of = later(start, rng.below(1500))
 
-  var service = List<Spell>(), next = later(day("2010-01-01"), rng.below(2) * rng.below(600))
+  full_time = Hours.units(3000 + 50 * rng.below(21))
+  var service = List<Spell>(), next = later(day("2010-01-01"), rng.below(2) * rng.below(2400))
   loop {
     to = later(next, rng.below(2) * rng.below(900))
     if to >= start { break }
-    service.push(Spell { from: next, to, hours: Hours.units(1 + rng.below(3750)) })
+    hours = if rng.below(3) == 0 { full_time } else { Hours.units(1 + rng.below(full_time.units)) }
+    service.push(Spell { from: next, to, hours })
     next = later(to, 1 + rng.below(2) * rng.below(200))
   }
 
@@ -38,7 +40,7 @@ pub fn random_case(seed: u64) -> Case {
     born: later(day("1954-01-01"), rng.below(2000)),
     pension_start: start,
     final_pay: Money.units(2_000_000 + rng.below(8_000_000)),
-    full_time_hours: 37.5,
+    full_time_hours: full_time,
     service,
     original_choices: Choices {
       lump_sum: random_lump_sum(edit rng),
@@ -111,11 +113,14 @@ fn random_slice(edit rng: Rng, from: Date) -> Slice {
 fn random_lump_sum(edit rng: Rng) -> LumpSum {
   match rng.below(3) {
     0 => :no_cash
-    1 => :cash(Money.units(1 + rng.below(400_000)))
+    1 => :cash(Money.units(min(rng.below(8), 1) * rng.below(400_000)))
     else => :percent(percent_below(edit rng, 27))
   }
 }
 
-fn percent_below(edit rng: Rng, limit: Int) -> Percent { Rate.units(rng.below(limit * 10_000)) }
+// Zero comes often, since it's worked out and explained differently.
+fn percent_below(edit rng: Rng, limit: Int) -> Percent {
+  if rng.below(6) == 0 { 0 } else { Rate.units(rng.below(limit * 10_000)) }
+}
 
 fn later(date: Date, days: Int) -> Date { date.plus_days(days) else panic("the cases are modern") }

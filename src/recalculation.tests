@@ -18,6 +18,8 @@ fn figures_of(found: Recalculation) -> Figures {
     days: found.pension.slices.map(part => part.earning.days),
     pensions: found.pension.slices.map(part => i128(part.now.pension.units)),
     survivors: found.pension.slices.map(part => i128(part.now.survivor.units)),
+    survivor: found.pension.now.survivor.units,
+    monthly: found.monthly.units,
     lump_sum: found.pension.lump_sum.units,
     due: found.arrears.total.due.units,
     interest: found.arrears.interest.units,
