@@ -1,107 +1,23 @@
-import ./listener { Heard, hear }
+import ./listener { Heard, digits, hear, write_down }
 import ./money { Currency, Money, Percent }
 import ./number_words { Count }
-import ./random_cases { random_case }
+import ./random_cases { Case, random_case }
 import ./record { Hours, Payment, Record }
 import ./samples { day, plain_record, plain_slice, plan_of }
+import ./script
 
-// Checks the passages that are about the whole pension. For each wording, it has the figure that a
-// listener would take it to give.
-fn meant(wording: Str, found: Recalculation) -> List<Text> {
-  Arrears { owed, shortfall, interest, total, lump_sum, .. } = found.arrears
-  choices = found.pension.choices
-  match wording {
-    "These figures are as of @" => ["{found.as_of}"]
-    "The plan owes you $" | "With that interest, you are owed $" => ["{owed}"]
-    "You have been overpaid by $" | "That interest brings the overpayment down to $" => ["{-owed}"]
-    "That includes interest of $" | "Interest on the money you had to wait for comes to $" => [
-      "{interest}",
-    ]
-    "Your corrected pension is $ a year" => ["{found.pension.now.pension}"]
-    "That is $ a month" => ["{found.monthly}"]
-    "Your pension began on @" => ["{found.pension.start}"]
-    "In all, you should have been paid $" => ["{total.due}"]
-    "In all, you were paid $" => ["{total.paid}"]
-    "So you were paid $ too little" => ["{shortfall}"]
-    "So you were paid $ too much" => ["{-shortfall}"]
-    "You chose to give up # percent of your pension for cash"
-      if choices.lump_sum is :percent(percent) => [digits(percent)]
-    "Your lump sum comes to $" => ["{found.pension.lump_sum}"]
-    "As a lump sum, you were paid $" => ["{lump_sum.paid}"]
-    "Your survivor's share is # percent" => [digits(choices.survivor.share)]
-    "At present, your survivor would get $ a year" => ["{found.pension.now.survivor}"]
-    "This choice costs you # percent of your pension" => [digits(choices.survivor.cost)]
-    "Your pension has # part" | "Your pension has # parts" => [
-      "{found.pension.slices.count(part => part.earning.days > 0)}",
-    ]
-    "Your pension is based on full-time pay of $ a year" => ["{found.final_pay}"]
-    "Full time is # hours a week" => [digits(found.full_time_hours)]
-    else => []
-  }
-}
-
-fn digits<T: Shown>(number: T) -> Text { "{number}".without_trailing_zeros() }
-
-fn check_part(passage: Passage, part: SlicePension, number: Int, found: Recalculation) {
-  earning = part.earning
-  var spells = List<Text>(), rises = List<Text>()
-  for sentence in passage.sentences {
-    Heard { wording, figures } = hear(sentence, found.currency)
-    if wording == "You worked from @ to @" {
-      spells.append(figures)
-    } else if wording == "That was full time"
-        or wording.starts_with("That was part time, at # hour") {
-      spells.push(figures.first() else digits(found.full_time_hours))
-    } else if wording.starts_with("In #, it")
-        or wording.starts_with("Each year from # through #, it") {
-      last = if wording.starts_with("In") { 0 } else { 1 }
-      for year in (figures[0].to_int() else panic("a year"))..=(figures[last].to_int()
-          else panic("a year")) {
-        rises.push("{year} {figures.get(last + 1) else "0"}")
-      }
-    } else {
-      expected: List<Text> = match wording {
-        "Here is part #" => ["{number}"]
-        "This part covers # calendar day" | "This part covers # calendar days" => ["{earning.days}"]
-        "It earned you $ a year" => ["{earning.earned}"]
-        "You took it # month early" | "You took it # months early" => ["{earning.months_early}"]
-        "So it is reduced by # percent" => [digits(earning.early_percent)]
-        "That takes off $ a year" => ["{earning.early_reduction}"]
-        "Providing for your survivor takes off $ a year" => ["{part.given_up_for_survivor}"]
-        "Your lump sum takes off $ a year" => ["{part.given_up_for_cash}"]
-        "So this part began at $ a year" => ["{part.at_start.pension}"]
-        "This part is now $ a year" => ["{part.now.pension}"]
-        else => []
-      }
-
-      expect figures == expected
-    }
+// Expects the listener to hear the whole script and nothing else, and returns the explanation.
+fn checked(given: Case) -> List<Passage> {
+  found = recalculation.recalculate(given.plan, given.record, given.as_of)
+  passages = explain(found)
+  expected = script.passages(given, found)
+  expect passages.size == expected.size
+  for at, passage in passages {
+    expect passage.sentences.map(sentence => write_down(sentence, given.plan.currency))
+      == expected[at]
   }
 
-  expect spells
-    == earning.service.flat_map(spell => ["{spell.from}", "{spell.to}", digits(spell.hours)])
-  expect rises == part.increases.map(increase => "{increase.on.year} {digits(increase.percent)}")
-}
-
-fn check_figures(found: Recalculation) {
-  parts = found.pension.slices.filter(part => part.earning.days > 0)
-  var parts_heard = 0
-  for passage in explain(found) {
-    if passage.topic is :slice {
-      check_part(passage, parts[parts_heard], parts_heard + 1, found)
-      parts_heard += 1
-    } else if passage.topic is :years {
-      expect passage.sentences.flat_map(sentence => hear(sentence, found.currency).figures)
-        == found.arrears.years.flat_map(year => ["{year.year}", "{year.due}", "{year.paid}"])
-    } else {
-      for sentence in passage.sentences {
-        Heard { wording, figures } = hear(sentence, found.currency)
-        expect figures == meant(wording, found)
-      }
-    }
-  }
-
-  expect parts_heard == parts.size
+  passages
 }
 
 fn recalculated(seed: u64) -> Recalculation? {
@@ -109,10 +25,18 @@ fn recalculated(seed: u64) -> Recalculation? {
   recalculation.recalculate(given.plan, given.record, given.as_of) catch _ { none }
 }
 
-test "every figure that's heard is the one that was calculated" (seed: u64) {
+test "the right sentences are heard, in order, each with the figure that was calculated" (
+  seed: u64,
+) {
+  if recalculated(seed) is not none { _ = checked(random_case(seed)) }
+}
+
+test "each passage has its topic" (seed: u64) {
   found = recalculated(seed) else return
-  expect found.currency == random_case(seed).plan.currency
-  check_figures(found)
+  var topics: List<Topic> = [:summary, :arrears, :lump_sum, :survivor, :slices]
+  topics.grow_by(found.pension.slices.count(part => part.earning.days > 0), :slice)
+  if not found.arrears.years.is_empty() { topics.push(:years) }
+  expect explain(found).map(passage => passage.topic) == topics
 }
 
 test "any sum of money is heard as it is" (hundredths: Count, currency: Currency) {
@@ -148,9 +72,11 @@ test "sentences are short, have one sum of money at most, and have no digits or 
 // 1,000 falls due on January 31, and has earned 1 of interest when it's paid ten days later.
 fn after_paying_late(amount: Amount) -> Text {
   record = Record { ..plain_record(), payments: [Payment { on: day("2020-02-10"), amount }] }
-  found = recalculation.recalculate(plan_of([plain_slice("2000-01-01")]), record, day("2020-02-10"))
-  check_figures(found)
-  text(explain(found))
+  text(checked(Case {
+    plan: plan_of([plain_slice("2000-01-01")]),
+    record,
+    as_of: day("2020-02-10"),
+  }))
 }
 
 test "interest is set against an overpayment, and the listener is told which way it came out" {

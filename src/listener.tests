@@ -146,3 +146,21 @@ pub fn hear(sentence: Str, currency: Currency) -> Heard {
 
   Heard { wording: wording.join(" ").replace(" ,", ","), figures }
 }
+
+// Returns the sentence with its figures in digits, as in "The plan owes you $12.50."
+pub fn write_down(sentence: Str, currency: Currency) -> Text {
+  Heard { wording, figures } = hear(sentence, currency)
+  var written = "", next = 0
+  for char in wording.chars {
+    if char is not '#' | '@' { written.push_char(char) }
+    if char is '#' | '@' | '$' {
+      written.add(figures[next])
+      next += 1
+    }
+  }
+
+  if sentence.ends_with(".") { written + "." } else { written }
+}
+
+// A percent or a number of hours, as the listener writes it.
+pub fn digits<T: Shown>(number: T) -> Text { "{number}".without_trailing_zeros() }
