@@ -1,9 +1,10 @@
 import ./listener { Heard, digits, hear, write_down }
 import ./money { Currency, Money, Percent }
 import ./number_words { Count }
+import ./plan { EarlyReduction, Slice }
 import ./random_cases { Case, random_case }
 import ./record { Hours, Payment, Record }
-import ./samples { day, plain_record, plain_slice, plan_of }
+import ./samples { day, plain_record, plain_slice, plan_of, spell }
 import ./script
 
 // Expects the listener to hear the whole script and nothing else, and returns the explanation.
@@ -37,6 +38,50 @@ test "each passage has its topic" (seed: u64) {
   topics.grow_by(found.pension.slices.count(part => part.earning.days > 0), :slice)
   if not found.arrears.years.is_empty() { topics.push(:years) }
   expect explain(found).map(passage => passage.topic) == topics
+}
+
+// The sum of money in the sentence with these words, or zero if there's no such sentence.
+fn sum_heard(passage: Passage, words: Str, currency: Currency) -> Money {
+  passage.sentences.filter(sentence => sentence.contains(words)).sum(sentence => {
+    Money.read(hear(sentence, currency).figures.last() else panic("it has a figure"))
+      else panic("it ends with money")
+  })
+}
+
+// These two go by the words alone, so they still hold if the script is wrong.
+test "a listener who adds up each part gets the pension that they're told" (seed: u64) {
+  found = recalculated(seed) else return
+  passages = explain(found)
+  currency = found.currency
+  var total: Money = 0
+  for part in passages.filter(passage => passage.topic is :slice) {
+    began = sum_heard(part, "began at", currency)
+    expect sum_heard(part, "earned you", currency) - sum_heard(part, "takes off", currency) == began
+    has_risen = not part.sentences.has("It has had no increases.")
+    total += if has_risen { sum_heard(part, "is now", currency) } else { began }
+  }
+
+  expect total == sum_heard(passages[0], "corrected pension is", currency)
+}
+
+test "a listener who adds up the payments gets the arrears that they're told" (seed: u64) {
+  found = recalculated(seed) else return
+  all = Passage {
+    topic: :summary,
+    sentences: explain(found).flat_map(passage => passage.sentences),
+  }
+
+  currency = found.currency
+  due = sum_heard(all, "you should have been paid", currency)
+  paid = sum_heard(all, "In all, you were paid", currency)
+  expect due
+    == sum_heard(all, "you were due", currency) + sum_heard(all, "lump sum comes to", currency)
+  expect paid
+    == sum_heard(all, "That year, you were paid", currency)
+      + sum_heard(all, "As a lump sum", currency)
+  expect due - paid == sum_heard(all, "too little", currency) - sum_heard(all, "too much", currency)
+  expect due - paid + sum_heard(all, "had to wait for", currency)
+    == sum_heard(all, "owes you", currency) - sum_heard(all, "overpaid by", currency)
 }
 
 test "any sum of money is heard as it is" (hundredths: Count, currency: Currency) {
@@ -89,6 +134,36 @@ test "interest is set against an overpayment, and the listener is told which way
 
   ahead = after_paying_late(1003)
   expect ahead.contains("You have been overpaid by two pounds.") and not ahead.contains("owes you")
+}
+
+test "one day, one hour and one month are said in the singular" {
+  slice = Slice {
+    ..plain_slice("2000-01-01"),
+    early_reductions: [EarlyReduction { months_early: 1, percent: 1 }],
+  }
+
+  record = Record {
+    ..plain_record(),
+    born: day("1960-01-02"),
+    service: [spell("2010-05-05", "2010-05-05", 1)],
+  }
+
+  said = text(checked(Case { plan: plan_of([slice]), record, as_of: day("2020-01-01") }))
+  for words in ["one part.", "one hour a week.", "one calendar day.", "one month early."] {
+    expect said.contains(words)
+  }
+}
+
+test "a retiree who chose no lump sum but was paid one is told of it" {
+  payments = [Payment { on: day("2020-01-01"), amount: 5, kind: :lump_sum }]
+  record = Record { ..plain_record(), payments }
+  said = text(checked(Case {
+    plan: plan_of([plain_slice("2000-01-01")]),
+    record,
+    as_of: day("2020-01-01"),
+  }))
+
+  expect said.contains("not to take a lump sum.\nAs a lump sum, you were paid five pounds.")
 }
 
 test "a record without service is explained" {
