@@ -18,13 +18,67 @@ pub data Earning is Json {
   reduced: Amount,
 }
 
+// Whether the amount is final pay, times the full-time years in the listed service, over the
+// accrual.
+spec fn is_earned_by_its_days(
+  found: Earning,
+  slice: Slice,
+  days_in_year: DaysInYear,
+  record: Record,
+) -> Bool {
+  hour_days = found.service.sum(spell => service.length(spell) * spell.hours.units)
+  found.days == found.service.sum(spell => service.length(spell))
+    and found.earned.units == money.nearest(
+      hour_days * record.final_pay.units * 10_000,
+      record.full_time_hours.units * days_in_year.units * slice.accrual.units,
+    )
+}
+
+// Whether the reduction is the one in the slice's own table, for the months before its normal age.
+spec fn is_reduced_by_its_table(found: Earning, slice: Slice, record: Record) -> Bool {
+  months_to_go = slice.normal_age * 12 - record.born.months_until(record.pension_start)
+  found.months_early == (if found.service.is_empty() { 0 } else { max(0, months_to_go) })
+    and is_read_from(slice.early_reductions, found.months_early, found.early_percent)
+    and found.early_reduction.units == money.percent_of(found.earned.units, found.early_percent)
+    and found.reduced.units == found.earned.units - found.early_reduction.units
+}
+
+spec fn is_read_from(rows: [EarlyReduction], months: Int, percent: Percent) -> Bool {
+  if months == 0 { return percent == 0 }
+
+  any at in 0..rows.size {
+    months_below = if at == 0 { 0 } else { rows[at - 1].months_early }
+    below = if at == 0 { 0 } else { rows[at - 1].percent.units }
+    months_below < months <= rows[at].months_early
+      and percent.units
+        == below
+          + (rows[at].percent.units - below) * (months - months_below)
+            / (rows[at].months_early - months_below)
+  }
+}
+
+pub spec fn is_on_its_terms(
+  found: Earning,
+  slice: Slice,
+  days_in_year: DaysInYear,
+  record: Record,
+) -> Bool {
+  is_earned_by_its_days(found, slice, days_in_year, record)
+    and is_reduced_by_its_table(found, slice, record)
+}
+
 // Returns one Earning for each of the plan's slices, in the same order.
 pub fn earnings(plan: Plan, record: Record) -> List<Earning> {
   claim if succeeds { result.size == plan.slices.size }
   claim if succeeds { service.has_each_day_once(record.service, plan.slices) }
   claim if succeeds {
+    record.service.all(spell => service.is_possible(spell, record))
+  }
+
+  claim if succeeds {
     every index, each_earning in result {
       service.is_service_of_slice(each_earning.service, plan.slices, index, record.service)
+        and is_on_its_terms(each_earning, plan.slices[index], plan.days_in_year, record)
     }
   }
 
@@ -45,6 +99,7 @@ fn earning(
   take spells: List<Spell>,
 ) -> Earning {
   claim if succeeds { result.service == old spells }
+  claim if succeeds { is_on_its_terms(result, slice, days_in_year, record) }
 
   earned = yearly_pension(slice, days_in_year, record, spells)
 
@@ -92,7 +147,14 @@ fn yearly_pension(
 // none if the table stops short.
 fn reduction_for(rows: EarlyReductions, months_early: Size) -> Percent? {
   claim (result is none) == (months_early > 0 and rows.all(row => row.months_early < months_early))
-  claim if months_early == 0 { result == 0 }
+  claim if result is some(percent) { is_read_from(rows, months_early, percent) }
+
+  // A start between two rows never costs more than the later row.
+  claim if result is some(percent) {
+    every row in rows {
+      if months_early <= row.months_early { percent <= row.percent }
+    }
+  }
 
   if months_early == 0 { return 0 }
 

@@ -20,12 +20,20 @@ pub const whole = 1_000_000
 // A figure came to more than a Money can hold, which is about 92 quadrillion.
 pub data TooLarge {}
 
+// In claims, money is in hundredths. This is the whole number that's nearest to a fraction, and a
+// half rounds up.
+pub spec fn nearest(numerator: Int, denominator: Int) -> Int {
+  if denominator <= 0 { 0 } else { (2 * numerator + denominator) / (2 * denominator) }
+}
+
+pub spec fn percent_of(hundredths: Int, percent: Percent) -> Int {
+  (hundredths * percent.units + 500_000) / 1_000_000
+}
+
 // Returns `numerator / denominator` hundredths, to the nearest one. A half rounds up.
 pub fn rounded(numerator: i128, denominator: i128) -> Amount {
   require numerator >= 0, denominator >= 1
-  claim if succeeds {
-    result.units == (2 * numerator + denominator) / (2 * denominator)
-  }
+  claim if succeeds { result.units == nearest(numerator, denominator) }
 
   units = numerator.div_round(denominator, :half_up) else panic("the denominator isn't zero")
   Money.units(Int.of(units) else fail TooLarge {})
@@ -33,7 +41,7 @@ pub fn rounded(numerator: i128, denominator: i128) -> Amount {
 
 // Returns `percent` of `amount`, to the nearest hundredth. A half rounds up.
 pub fn share(amount: Amount, percent: Percent) -> Amount {
-  claim result.units == (amount.units * percent.units + 500_000) / 1_000_000
+  claim result.units == percent_of(amount.units, percent)
   claim result <= amount
 
   Money.units(amount.units.mul_div(percent.units, whole, :half_up) else never)

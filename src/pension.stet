@@ -54,8 +54,10 @@ pub spec fn keeps_the_rules(pension: Pension, plan: Plan, record: Record, as_of:
 
   pension.slices.size == plan.slices.size
     and service.has_each_day_once(record.service, plan.slices)
+    and record.service.all(spell => service.is_possible(spell, record))
     and (every index, part in pension.slices {
       service.is_service_of_slice(part.earning.service, plan.slices, index, record.service)
+        and earning.is_on_its_terms(part.earning, plan.slices[index], plan.days_in_year, record)
         and has_own_increases(part, plan.slices[index], timing)
     })
     and pension.now.pension.units == pension.slices.sum(part => part.now.pension.units)

@@ -9,10 +9,19 @@ pub spec fn covers(spell: Spell, day: Int) -> Bool {
   spell.from.day_number() <= day <= spell.to.day_number()
 }
 
+pub spec fn length(spell: Spell) -> Int { spell.to.day_number() - spell.from.day_number() + 1 }
+
 // Whether no day is in two spells, and none is too early to have a slice.
 pub spec fn has_each_day_once(spells: [Spell], slices: Slices) -> Bool {
   (every day: Int { spells.count(spell => covers(spell, day)) <= 1 })
     and every spell in spells { slices[0].from.day_number() <= spell.from.day_number() }
+}
+
+// Whether every day was worked between birth and the pension's start, at no more than full time.
+pub spec fn is_possible(spell: Spell, record: Record) -> Bool {
+  record.born <= spell.from
+    and spell.to < record.pension_start
+    and spell.hours <= record.full_time_hours
 }
 
 pub spec fn is_in_slice(slices: [Slice], index: Int, day: Int) -> Bool {
@@ -60,6 +69,7 @@ pub proof fn each_day_has_one_slice(slices: Slices, day: Int) {
 pub fn checked_spells(slices: Slices, record: Record) -> List<Spell> {
   claim if succeeds { is_permutation(result, record.service) and are_apart(result) }
   claim if succeeds { has_each_day_once(record.service, slices) }
+  claim if succeeds { record.service.all(spell => is_possible(spell, record)) }
 
   spells = record.service.sorted_by(spell => spell.from.day_number())
   for at, spell in spells {
