@@ -35,8 +35,34 @@ pub spec fn follows_the_plan(settled: Settled, plan: Plan, record: Record) -> Bo
     and plan.survivor_options.has(settled.survivor)
 }
 
+// Whether each outcome, which the retiree is told, is what really became of that choice.
+pub spec fn reports_truly(settled: Settled, record: Record) -> Bool {
+  original = record.original_choices
+  changes = record.requested_changes
+  is_outcome(
+    settled.lump_sum_outcome,
+    has_asked: changes.lump_sum is some(wanted) and wanted != original.lump_sum,
+    has_changed: settled.lump_sum != original.lump_sum,
+  )
+    and is_outcome(
+      settled.survivor_outcome,
+      has_asked: changes.survivor is some(name) and name != original.survivor,
+      has_changed: settled.survivor.name != original.survivor,
+    )
+}
+
+spec fn is_outcome(outcome: Outcome, has_asked: Bool, has_changed: Bool) -> Bool {
+  match outcome {
+    :unchanged => not has_asked and not has_changed
+    :reopened => has_asked and has_changed
+    :change_denied => has_asked and not has_changed
+  }
+}
+
 pub fn settle(plan: Plan, record: Record) -> Settled {
-  claim if succeeds { follows_the_plan(result, plan, record) }
+  claim if succeeds {
+    follows_the_plan(result, plan, record) and reports_truly(result, record)
+  }
 
   original = record.original_choices
   changes = record.requested_changes

@@ -8,6 +8,56 @@ import ./refusal { Refusal }
 // `given_up` has a yearly amount for each slice.
 pub data Exchange { cash: Amount, given_up: List<Amount> }
 
+// Whether `cash` and `given_up` are what the choice makes of `pensions`, within `limit`.
+pub spec fn follows_the_choice(
+  choice: LumpSum,
+  cash: Amount,
+  given_up: [Amount],
+  pensions: [Amount],
+  slices: [Slice],
+  age: Int,
+  limit: Percent,
+) -> Bool {
+  given_up.size == slices.size and pensions.size == slices.size and match choice {
+    :no_cash | :cash(0) => cash == 0 and given_up.all(amount => amount == 0)
+    :percent(percent) => percent <= limit
+      and (every at, pension in pensions {
+        given_up[at].units == money.percent_of(pension.units, percent)
+      })
+      and has_factors(slices, given_up, age)
+      and cash.units == worth(slices, given_up, age)
+    :cash(chosen) => {
+      most = worth(slices, pensions, age)
+      cash == chosen
+        and has_factors(slices, pensions, age)
+        and cash.units <= money.percent_of(most, limit)
+        and every at, pension in pensions {
+          given_up[at].units == money.nearest(pension.units * cash.units, most)
+        }
+    }
+  }
+}
+
+// Whether each slice with an amount to value has a row for exactly this age.
+spec fn has_factors(slices: [Slice], amounts: [Amount], age: Int) -> Bool {
+  amounts.size == slices.size and every at, slice in slices {
+    amounts[at] == 0 or slice.cash_factors.any(row => row.age == age)
+  }
+}
+
+// The cash that these yearly amounts buy, each at its own slice's factor for this age.
+spec fn worth(slices: [Slice], amounts: [Amount], age: Int) -> Int {
+  opaque
+  range_list(0, slices.size).sum(at => worth_of_one(slices, amounts, age, at))
+}
+
+spec fn worth_of_one(slices: [Slice], amounts: [Amount], age: Int, at: Int) -> Int {
+  slice = slices.get(at) else return 0
+  amount = amounts.get(at) else return 0
+  row = slice.cash_factors.first_where(row => row.age == age) else return 0
+  money.nearest(amount.units * row.factor.units, 10_000)
+}
+
 // `pensions` has each slice's yearly pension. At most `limit` of it may be given up.
 pub fn exchange(
   slices: [Slice],
@@ -22,9 +72,8 @@ pub fn exchange(
     every at, pension in pensions { result.given_up[at] <= pension }
   }
 
-  claim if succeeds and choice is :cash(cash) { result.cash == cash }
-  claim if succeeds and choice is :percent(percent) {
-    every at, pension in pensions { result.given_up[at] == money.share(pension, percent) }
+  claim if succeeds {
+    follows_the_choice(choice, result.cash, result.given_up, pensions, slices, age, limit)
   }
 
   claim if choice is :no_cash {
@@ -50,9 +99,14 @@ pub fn exchange(
 // The cash that giving up these yearly amounts would buy.
 fn cash_for(slices: [Slice], given_up: [Amount], age: Int) -> Amount {
   require given_up.size == slices.size
+  claim if succeeds {
+    has_factors(slices, given_up, age) and result.units == worth(slices, given_up, age)
+  }
 
   var cash: Amount = 0
   for at, slice in slices {
+    invariant cash.units == range_list(0, at).sum(done => worth_of_one(slices, given_up, age, done))
+
     // A slice that gives up nothing needs no factor.
     if given_up[at] == 0 { continue }
     row = slice.cash_factors.first_where(row => row.age == age)
@@ -66,6 +120,7 @@ fn cash_for(slices: [Slice], given_up: [Amount], age: Int) -> Amount {
 fn fraction_of(pension: Amount, part: Amount, whole: Amount) -> Amount {
   require 0 < part <= whole
   claim result <= pension
+  claim result.units == money.nearest(pension.units * part.units, whole.units)
 
   Money.units(pension.units.mul_div(part.units, whole.units, :half_up) else never)
 }

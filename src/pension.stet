@@ -43,6 +43,48 @@ spec fn has_own_increases(part: SlicePension, slice: Slice, timing: Timing) -> B
     }
 }
 
+// Whether the survivor's share and its cost are those of the option, and the slice began at what
+// was left.
+spec fn starts_with_the_rest(part: SlicePension, option: SurvivorOption) -> Bool {
+  reduced = part.earning.reduced.units
+  part.at_start.survivor.units == money.percent_of(reduced, option.share)
+    and part.given_up_for_survivor.units == money.percent_of(reduced, option.cost)
+    and part.at_start.pension.units
+      == reduced - part.given_up_for_survivor.units - part.given_up_for_cash.units
+}
+
+// Whether the lump sum is the chosen one, and the slices gave up just what pays for it. Only a
+// changed choice is held to the plan's limit.
+spec fn pays_for_its_lump_sum(pension: Pension, plan: Plan, record: Record) -> Bool {
+  choice = pension.choices.lump_sum
+  limit: Percent = if choice == record.original_choices.lump_sum {
+    100
+  } else {
+    plan.max_given_up_percent
+  }
+
+  lump_sum.follows_the_choice(
+    choice,
+    pension.lump_sum,
+    pension.slices.map(part => part.given_up_for_cash),
+    pension.slices.map(part => left_for_cash(part)),
+    plan.slices,
+    record.born.months_until(record.pension_start) / 12,
+    limit,
+  )
+}
+
+spec fn left_for_cash(part: SlicePension) -> Amount {
+  part.earning.reduced - min(part.earning.reduced, part.given_up_for_survivor)
+}
+
+spec fn adds_up(pension: Pension) -> Bool {
+  pension.at_start.pension.units == pension.slices.sum(part => part.at_start.pension.units)
+    and pension.at_start.survivor.units == pension.slices.sum(part => part.at_start.survivor.units)
+    and pension.now.pension.units == pension.slices.sum(part => part.now.pension.units)
+    and pension.now.survivor.units == pension.slices.sum(part => part.now.survivor.units)
+}
+
 // Whether each slice has its own days and its own increases, and the right choices were applied.
 pub spec fn keeps_the_rules(pension: Pension, plan: Plan, record: Record, as_of: Date) -> Bool {
   timing = Timing {
@@ -52,18 +94,22 @@ pub spec fn keeps_the_rules(pension: Pension, plan: Plan, record: Record, as_of:
     prorates_first: plan.prorates_first_increase,
   }
 
-  pension.slices.size == plan.slices.size
+  pension.start == record.pension_start
+    and pension.start <= as_of
+    and pension.slices.size == plan.slices.size
     and service.has_each_day_once(record.service, plan.slices)
     and record.service.all(spell => service.is_possible(spell, record))
     and (every index, part in pension.slices {
       service.is_service_of_slice(part.earning.service, plan.slices, index, record.service)
         and earning.is_on_its_terms(part.earning, plan.slices[index], plan.days_in_year, record)
+        and part.from == plan.slices[index].from
+        and starts_with_the_rest(part, pension.choices.survivor)
         and has_own_increases(part, plan.slices[index], timing)
     })
-    and pension.now.pension.units == pension.slices.sum(part => part.now.pension.units)
+    and adds_up(pension)
     and choices.follows_the_plan(pension.choices, plan, record)
-    and (if pension.choices.lump_sum is :cash(cash) { pension.lump_sum == cash })
-    and (if pension.choices.lump_sum is :no_cash { pension.lump_sum == 0 })
+    and choices.reports_truly(pension.choices, record)
+    and pays_for_its_lump_sum(pension, plan, record)
 }
 
 pub fn rebuild(plan: Plan, record: Record, as_of: Date) -> Pension {
@@ -81,9 +127,10 @@ pub fn rebuild(plan: Plan, record: Record, as_of: Date) -> Pension {
     100
   }
 
+  before_cash = earnings.map(earned => after_survivor_cost(earned, settled.survivor))
   exchange = lump_sum.exchange(
     plan.slices,
-    earnings.map(earned => after_survivor_cost(earned, settled.survivor)),
+    before_cash,
     record.months_old_at_start() / 12,
     settled.lump_sum,
     limit,
@@ -102,6 +149,9 @@ pub fn rebuild(plan: Plan, record: Record, as_of: Date) -> Pension {
       rebuild_slice(slice, earnings[index], settled.survivor, exchange.given_up[index], timing)
     )
   }
+
+  prove slices.map(part => part.given_up_for_cash) == exchange.given_up
+  prove slices.map(part => left_for_cash(part)) == before_cash
 
   Pension {
     start: record.pension_start,
@@ -126,7 +176,11 @@ fn rebuild_slice(
 ) -> SlicePension {
   require given_up_for_cash <= after_survivor_cost(earned, survivor)
   claim if succeeds {
-    result.earning == earned and has_own_increases(result, slice, timing)
+    result.from == slice.from
+      and result.earning == earned
+      and result.given_up_for_cash == given_up_for_cash
+      and starts_with_the_rest(result, survivor)
+      and has_own_increases(result, slice, timing)
   }
 
   before_cash = after_survivor_cost(earned, survivor)
@@ -150,6 +204,14 @@ fn rebuild_slice(
 }
 
 fn total(parts: [Yearly]) -> Yearly {
+  claim if succeeds {
+    result.pension.units == parts.sum(part => part.pension.units)
+  }
+
+  claim if succeeds {
+    result.survivor.units == parts.sum(part => part.survivor.units)
+  }
+
   Yearly {
     pension: money.total(parts.map(part => part.pension)),
     survivor: money.total(parts.map(part => part.survivor)),

@@ -33,6 +33,16 @@ pub fn recalculate(plan: Plan, record: Record, as_of: Date) -> Recalculation {
     result.arrears.lump_sum.due == cash
   }
 
+  // Nor does a retiree who chose a percent give up any other percent of any slice.
+  claim if succeeds
+      and not plan.may_reopen.lump_sum
+      and record.original_choices.lump_sum is :percent(percent) {
+    every part in result.pension.slices {
+      part.given_up_for_cash.units
+        == money.percent_of(part.at_start.pension.units + part.given_up_for_cash.units, percent)
+    }
+  }
+
   // Interest never takes anything away.
   claim if succeeds { result.arrears.owed >= result.arrears.shortfall }
 
