@@ -97,6 +97,11 @@ fn table_percent(increases: Increases, year: Year) -> Percent? {
 fn applied_percent(in_table: Percent, year: Year, timing: Timing) -> Percent {
   claim result <= in_table
   claim if not timing.prorates_first or year != first_year(timing) { result == in_table }
+  claim if timing.prorates_first and year == first_year(timing) {
+    part_month = if timing.start.day > 1 { 1 } else { 0 }
+    months = (year - timing.start.year) * 12 + timing.month - timing.start.month - part_month
+    result.units == (in_table.units * months + 11) / 12
+  }
 
   if not timing.prorates_first or year != first_year(timing) { return in_table }
 
