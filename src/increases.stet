@@ -34,6 +34,12 @@ pub spec fn are_own_increases(
   }
 }
 
+pub spec fn are_in_order(steps: [Increase]) -> Bool {
+  every later, step in steps {
+    step.on.day == 1 and every earlier in 0..later { steps[earlier].on < step.on }
+  }
+}
+
 spec fn is_raised(before: Amount, percent: Percent, after: Amount) -> Bool {
   after.units == before.units + (before.units * percent.units + 500_000) / 1_000_000
 }
@@ -41,6 +47,7 @@ spec fn is_raised(before: Amount, percent: Percent, after: Amount) -> Bool {
 // Returns each increase since the pension began, oldest first.
 pub fn history(slice: Slice, timing: Timing, at_start: Yearly) -> List<Increase> {
   claim if succeeds { are_own_increases(result, slice.increases, timing, at_start) }
+  claim if succeeds { are_in_order(result) }
 
   var steps = List<Increase>()
   if slice.increases is :no_increases { return steps }

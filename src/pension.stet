@@ -36,11 +36,16 @@ pub data SlicePension is Json {
 // without service pays nothing, and isn't raised.
 spec fn has_own_increases(part: SlicePension, slice: Slice, timing: Timing) -> Bool {
   part.now == (part.increases.last()?.after else part.at_start)
+    and increases.are_in_order(part.increases)
     and if part.earning.service.is_empty() {
       part.increases.is_empty()
     } else {
       increases.are_own_increases(part.increases, slice.increases, timing, part.at_start)
     }
+}
+
+pub spec fn has_increases_in_order(pension: Pension) -> Bool {
+  pension.slices.all(part => increases.are_in_order(part.increases))
 }
 
 // Whether the survivor's share and its cost are those of the option, and the slice began at what

@@ -26,6 +26,15 @@ pub fn recalculate(plan: Plan, record: Record, as_of: Date) -> Recalculation {
     arrears.is_balanced(result.arrears, result.pension, record.payments)
   }
 
+  claim if succeeds {
+    arrears.are_the_installments(result.arrears.installments, result.pension, plan.pay_day, as_of)
+  }
+
+  claim if succeeds { record.payments.all(payment => payment.on <= as_of) }
+  claim if succeeds {
+    result.monthly.units == money.nearest(result.pension.now.pension.units, 12)
+  }
+
   // Whatever else is asked for, cash that was chosen stays the same unless the plan reopens it.
   claim if succeeds
       and not plan.may_reopen.lump_sum
