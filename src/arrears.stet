@@ -36,6 +36,19 @@ pub spec fn is_balanced(arrears: Arrears, pension: Pension, payments: [Payment])
     and arrears.owed.units == arrears.shortfall.units + arrears.interest.units
 }
 
+// Whether the interest is on the lump sum and the installments, less the payments of either kind.
+pub spec fn has_interest_on_shortfall(
+  arrears: Arrears,
+  pension: Pension,
+  payments: [Payment],
+  plan: Plan,
+  as_of: Date,
+) -> Bool {
+  due = arrears.installments + [Entry { on: pension.start, amount: pension.lump_sum }]
+  paid = payments.map(payment => Entry { on: payment.on, amount: payment.amount })
+  interest.is_interest_on(arrears.interest, due, paid, plan.interest_rates, as_of)
+}
+
 // Whether there's one installment for each month whose pay day has come, and no other.
 pub spec fn are_the_installments(
   due: [Entry],
@@ -89,6 +102,10 @@ pub fn work_out(plan: Plan, pension: Pension, payments: [Payment], as_of: Date) 
 
   claim if succeeds { payments.all(payment => payment.on <= as_of) }
   claim if succeeds { is_balanced(result, pension, payments) }
+  claim if succeeds {
+    has_interest_on_shortfall(result, pension, payments, plan, as_of)
+  }
+
   claim if succeeds { result.owed >= result.shortfall }
 
   if payments.first_where(payment => payment.on > as_of) is some(late) {

@@ -30,6 +30,10 @@ pub fn recalculate(plan: Plan, record: Record, as_of: Date) -> Recalculation {
     arrears.are_the_installments(result.arrears.installments, result.pension, plan.pay_day, as_of)
   }
 
+  claim if succeeds {
+    arrears.has_interest_on_shortfall(result.arrears, result.pension, record.payments, plan, as_of)
+  }
+
   claim if succeeds { record.payments.all(payment => payment.on <= as_of) }
   claim if succeeds {
     result.monthly.units == money.nearest(result.pension.now.pension.units, 12)
