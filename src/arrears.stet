@@ -36,6 +36,32 @@ pub spec fn is_balanced(arrears: Arrears, pension: Pension, payments: [Payment])
     and arrears.owed.units == arrears.shortfall.units + arrears.interest.units
 }
 
+// Whether each installment and each payment is counted in its own account, and in no other.
+pub spec fn is_itemized(arrears: Arrears, payments: [Payment]) -> Bool {
+  monthly_payments = payments
+    .filter(payment => payment.kind == :pension)
+    .map(payment => Entry { on: payment.on, amount: payment.amount })
+  are_yearly_totals(arrears.years, arrears.installments, monthly_payments)
+    and arrears.lump_sum.paid.units
+      == payments.filter(payment => payment.kind == :lump_sum).sum(payment => payment.amount.units)
+}
+
+spec fn are_yearly_totals(years: [YearAccount], due: [Entry], paid: [Entry]) -> Bool {
+  (every at in 1..years.size { years[at - 1].year < years[at].year })
+    and (every account in years { has_totals(account, due, paid) })
+    and (every entry in due { years.any(account => account.year == entry.on.year) })
+    and every entry in paid { years.any(account => account.year == entry.on.year) }
+}
+
+spec fn has_totals(account: YearAccount, due: [Entry], paid: [Entry]) -> Bool {
+  account.due.units == total_in(account.year, due)
+    and account.paid.units == total_in(account.year, paid)
+}
+
+spec fn total_in(year: Int, entries: [Entry]) -> Int {
+  entries.sum(entry => if entry.on.year == year { entry.amount.units } else { 0 })
+}
+
 // Whether the interest is on the lump sum and the installments, less the payments of either kind.
 pub spec fn has_interest_on_shortfall(
   arrears: Arrears,
@@ -106,6 +132,7 @@ pub fn work_out(plan: Plan, pension: Pension, payments: [Payment], as_of: Date) 
     has_interest_on_shortfall(result, pension, payments, plan, as_of)
   }
 
+  claim if succeeds { is_itemized(result, payments) }
   claim if succeeds { result.owed >= result.shortfall }
 
   if payments.first_where(payment => payment.on > as_of) is some(late) {
@@ -192,13 +219,32 @@ fn sum_of(entries: [Entry]) -> Amount {
 }
 
 fn by_year(due: [Entry], paid: [Entry]) -> List<YearAccount> {
+  claim if succeeds { are_yearly_totals(result, due, paid) }
+
   var years = Map<Year, YearAccount>()
-  for entry in due {
+  for at, entry in due {
+    invariant every year, account in years {
+      account.year == year and has_totals(account, due[..at], [])
+    }
+
+    invariant every done in due[..at] { years.has(done.on.year) }
+    invariant every year: Year { years.has(year) or total_in(year, due[..at]) == 0 }
+
     edit account = years.get_or_insert(entry.on.year, YearAccount { year: entry.on.year })
     account.due = money.add(account.due, entry.amount)
   }
 
-  for entry in paid {
+  for at, entry in paid {
+    invariant every year, account in years {
+      account.year == year and has_totals(account, due, paid[..at])
+    }
+
+    invariant every done in due { years.has(done.on.year) }
+    invariant every done in paid[..at] { years.has(done.on.year) }
+    invariant every year: Year {
+      years.has(year) or total_in(year, due) == 0 and total_in(year, paid[..at]) == 0
+    }
+
     edit account = years.get_or_insert(entry.on.year, YearAccount { year: entry.on.year })
     account.paid = money.add(account.paid, entry.amount)
   }

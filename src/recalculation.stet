@@ -34,9 +34,18 @@ pub fn recalculate(plan: Plan, record: Record, as_of: Date) -> Recalculation {
     arrears.has_interest_on_shortfall(result.arrears, result.pension, record.payments, plan, as_of)
   }
 
+  claim if succeeds { arrears.is_itemized(result.arrears, record.payments) }
   claim if succeeds { record.payments.all(payment => payment.on <= as_of) }
   claim if succeeds {
     result.monthly.units == money.nearest(result.pension.now.pension.units, 12)
+  }
+
+  // The explanation takes these from the result, and never sees the plan or the record.
+  claim if succeeds {
+    result.as_of == as_of
+      and result.currency == plan.currency
+      and result.final_pay == record.final_pay
+      and result.full_time_hours == record.full_time_hours
   }
 
   // Whatever else is asked for, cash that was chosen stays the same unless the plan reopens it.
