@@ -40,6 +40,10 @@ pub spec fn are_in_order(steps: [Increase]) -> Bool {
   }
 }
 
+pub spec fn is_no_lower(after: Yearly, before: Yearly) -> Bool {
+  after.pension >= before.pension and after.survivor >= before.survivor
+}
+
 spec fn is_raised(before: Amount, percent: Percent, after: Amount) -> Bool {
   after.units == before.units + (before.units * percent.units + 500_000) / 1_000_000
 }
@@ -48,6 +52,7 @@ spec fn is_raised(before: Amount, percent: Percent, after: Amount) -> Bool {
 pub fn history(slice: Slice, timing: Timing, at_start: Yearly) -> List<Increase> {
   claim if succeeds { are_own_increases(result, slice.increases, timing, at_start) }
   claim if succeeds { are_in_order(result) }
+  claim if succeeds { result.all(step => is_no_lower(step.after, at_start)) }
 
   var steps = List<Increase>()
   if slice.increases is :no_increases { return steps }

@@ -37,6 +37,7 @@ pub data SlicePension is Json {
 spec fn has_own_increases(part: SlicePension, slice: Slice, timing: Timing) -> Bool {
   part.now == (part.increases.last()?.after else part.at_start)
     and increases.are_in_order(part.increases)
+    and increases.is_no_lower(part.now, part.at_start)
     and if part.earning.service.is_empty() {
       part.increases.is_empty()
     } else {

@@ -65,6 +65,22 @@ pub fn recalculate(plan: Plan, record: Record, as_of: Date) -> Recalculation {
     }
   }
 
+  // No slice ever falls below what it began at, for the retiree or for the survivor.
+  claim if succeeds {
+    every part in result.pension.slices {
+      part.now.pension >= part.at_start.pension and part.now.survivor >= part.at_start.survivor
+    }
+  }
+
+  // Someone who waited until a slice's normal age loses none of it for starting early.
+  claim if succeeds {
+    every index, part in result.pension.slices {
+      if record.born.months_until(record.pension_start) / 12 >= plan.slices[index].normal_age {
+        part.earning.reduced == part.earning.earned
+      }
+    }
+  }
+
   // Interest never takes anything away.
   claim if succeeds { result.arrears.owed >= result.arrears.shortfall }
 
