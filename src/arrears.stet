@@ -26,8 +26,22 @@ pub data Arrears is Json {
 pub data Account is Json { due: Amount, paid: Amount }
 pub data YearAccount is Json { year: Year, due: Amount = 0, paid: Amount = 0 }
 
+pub spec fn keeps_the_rules(
+  arrears: Arrears,
+  plan: Plan,
+  pension: Pension,
+  payments: [Payment],
+  as_of: Date,
+) -> Bool {
+  payments.all(payment => payment.on <= as_of)
+    and is_balanced(arrears, pension, payments)
+    and is_itemized(arrears, payments)
+    and has_interest_on_shortfall(arrears, pension, payments, plan, as_of)
+    and are_the_installments(arrears.installments, pension, plan.pay_day, as_of)
+}
+
 // Whether the totals are those of the pension and the payments, and the retiree is owed the rest.
-pub spec fn is_balanced(arrears: Arrears, pension: Pension, payments: [Payment]) -> Bool {
+spec fn is_balanced(arrears: Arrears, pension: Pension, payments: [Payment]) -> Bool {
   arrears.lump_sum.due == pension.lump_sum
     and arrears.total.due.units
       == pension.lump_sum.units + arrears.installments.sum(entry => entry.amount.units)
@@ -37,7 +51,7 @@ pub spec fn is_balanced(arrears: Arrears, pension: Pension, payments: [Payment])
 }
 
 // Whether each installment and each payment is counted in its own account, and in no other.
-pub spec fn is_itemized(arrears: Arrears, payments: [Payment]) -> Bool {
+spec fn is_itemized(arrears: Arrears, payments: [Payment]) -> Bool {
   monthly_payments = payments
     .filter(payment => payment.kind == :pension)
     .map(payment => Entry { on: payment.on, amount: payment.amount })
@@ -63,7 +77,7 @@ spec fn total_in(year: Int, entries: [Entry]) -> Int {
 }
 
 // Whether the interest is on the lump sum and the installments, less the payments of either kind.
-pub spec fn has_interest_on_shortfall(
+spec fn has_interest_on_shortfall(
   arrears: Arrears,
   pension: Pension,
   payments: [Payment],
@@ -76,12 +90,7 @@ pub spec fn has_interest_on_shortfall(
 }
 
 // Whether there's one installment for each month whose pay day has come, and no other.
-pub spec fn are_the_installments(
-  due: [Entry],
-  pension: Pension,
-  pay_day: Day,
-  as_of: Date,
-) -> Bool {
+spec fn are_the_installments(due: [Entry], pension: Pension, pay_day: Day, as_of: Date) -> Bool {
   due.size == months_due(pension.start, pay_day, as_of)
     and every index, entry in due { is_installment(entry, index, pension, pay_day) }
 }
@@ -122,17 +131,7 @@ spec fn in_force(part: SlicePension, date: Date) -> Int {
 
 pub fn work_out(plan: Plan, pension: Pension, payments: [Payment], as_of: Date) -> Arrears {
   proved require pension.start <= as_of and has_increases_in_order(pension)
-  claim if succeeds {
-    are_the_installments(result.installments, pension, plan.pay_day, as_of)
-  }
-
-  claim if succeeds { payments.all(payment => payment.on <= as_of) }
-  claim if succeeds { is_balanced(result, pension, payments) }
-  claim if succeeds {
-    has_interest_on_shortfall(result, pension, payments, plan, as_of)
-  }
-
-  claim if succeeds { is_itemized(result, payments) }
+  claim if succeeds { keeps_the_rules(result, plan, pension, payments, as_of) }
   claim if succeeds { result.owed >= result.shortfall }
 
   if payments.first_where(payment => payment.on > as_of) is some(late) {

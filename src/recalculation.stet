@@ -23,19 +23,9 @@ pub data Recalculation is Json {
 pub fn recalculate(plan: Plan, record: Record, as_of: Date) -> Recalculation {
   claim if succeeds { pension.keeps_the_rules(result.pension, plan, record, as_of) }
   claim if succeeds {
-    arrears.is_balanced(result.arrears, result.pension, record.payments)
+    arrears.keeps_the_rules(result.arrears, plan, result.pension, record.payments, as_of)
   }
 
-  claim if succeeds {
-    arrears.are_the_installments(result.arrears.installments, result.pension, plan.pay_day, as_of)
-  }
-
-  claim if succeeds {
-    arrears.has_interest_on_shortfall(result.arrears, result.pension, record.payments, plan, as_of)
-  }
-
-  claim if succeeds { arrears.is_itemized(result.arrears, record.payments) }
-  claim if succeeds { record.payments.all(payment => payment.on <= as_of) }
   claim if succeeds {
     result.monthly.units == money.nearest(result.pension.now.pension.units, 12)
   }
