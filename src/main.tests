@@ -92,6 +92,45 @@ test "a file that can't be read exits with 2, and says where" with scenarios {
   })
 }
 
+test "a table that could be read in two ways is refused" with scenarios {
+  with_tool(() => {
+    expect complaint("plan", `"age": 61`, `"age": 62`)
+      == `2 plan: "slices[0].cash_factors": has two rows for the same age`
+    expect complaint("plan", "enhanced", "standard")
+      == `2 plan: "survivor_options": has two options of the same name`
+    expect complaint("plan", "2023-08-03", "2022-01-01")
+      == `2 plan: "interest_rates": each rate must begin after the one before`
+
+    out_of_order = `2 plan: "slices[1].early_reductions": each row needs more months than the one before, and no smaller a percent`
+    expect complaint("plan", `"months_early": 12`, `"months_early": 60`) == out_of_order
+    expect complaint("plan", `"percent": 21`, `"percent": 4.9999`) == out_of_order
+  })
+}
+
+test "a record that can't be so is refused" with scenarios {
+  with_tool(() => {
+    expect complaint("record", "1960-07-01", "2022-07-01")
+      == "2 record: the pension must start after the date of birth"
+    expect complaint("record", "34794.49", "-0.01")
+      == `2 record: "payments[0].amount": must be at least 0`
+    expect complaint("record", `"percent": 20`, `"percent": 100.0001`)
+      == `2 record: "original_choices.lump_sum.percent": must be 0 to 100`
+    expect complaint("record", "22.5", "0")
+      == `2 record: "service[1].hours": must be more than 0 and at most 168`
+  })
+}
+
+test "a plan that doesn't say otherwise reopens nothing, prorates nothing and has no limit" {
+  plan = json.decode_strict<Plan>("""
+    \{"currency": "euros", "increase_month": 1, "pay_day": 1, "interest_rates": [],
+    "slices": [\{"from": "2000-01-01", "accrual": 60, "normal_age": 65, "increases": "no_increases"}],
+    "survivor_options": [\{"name": "half", "share": 50}]}
+    """)
+  expect not plan.may_reopen.lump_sum and not plan.may_reopen.survivor
+  expect plan
+    is Plan { prorates_first_increase: false, max_given_up_percent: 100, days_in_year: 365.25, .. }
+}
+
 test "a reader that goes away ends the tool with 141" with scenarios {
   with_tool(() => {
     process = start_command(example)

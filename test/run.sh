@@ -33,5 +33,13 @@ expect_text err 'has no increase for 2027'
 expect_exit 2 plan.json missing --as-of 2027-01-08
 expect_text err 'no such file or folder'
 
+# Output that was lost mustn't look like success.
+if [ -w /dev/full ]; then
+  code=0
+  "$PROGRAM" plan.json record.json --as-of 2027-01-08 > /dev/full 2> err || code=$?
+  [ "$code" = 3 ] || { echo "a full disk: expected exit code 3, but got $code"; exit 1; }
+  expect_text err 'the output is incomplete'
+fi
+
 expect_exit 0 --help
 expect_text out usage
