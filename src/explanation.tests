@@ -1,9 +1,9 @@
 import ./listener { Heard, digits, hear, write_down }
 import ./money { Currency, Money, Percent }
 import ./number_words { Count }
-import ./plan { EarlyReduction, Slice }
+import ./plan { CashFactor, EarlyReduction, Slice }
 import ./random_cases { Case, random_case }
-import ./record { Hours, Payment, Record }
+import ./record { Choices, Hours, Payment, PaymentKind, Record }
 import ./samples { day, plain_record, plain_slice, plan_of, spell }
 import ./script
 
@@ -134,6 +134,28 @@ test "interest is set against an overpayment, and the listener is told which way
 
   ahead = after_paying_late(1003)
   expect ahead.contains("You have been overpaid by two pounds.") and not ahead.contains("owes you")
+}
+
+// A hundred pounds that's paid a day late earns a penny, so every balance is within a penny or two
+// of zero in some case.
+test "a penny either way changes what's said" {
+  slice = Slice { ..plain_slice("2000-01-01"), cash_factors: [CashFactor { age: 60, factor: 10 }] }
+  payment = Payment {
+    on: day(each("2020-01-01", "2020-01-02")),
+    amount: Money.units(each(0, 1, 9999, 10_000, 10_001, 10_002)),
+    kind: each(PaymentKind.all),
+  }
+
+  record = Record {
+    ..plain_record(),
+    original_choices: Choices {
+      lump_sum: :cash(Money.units(each(0, 1, 10_000))),
+      survivor: "half",
+    },
+    payments: [payment],
+  }
+
+  _ = checked(Case { plan: plan_of([slice]), record, as_of: day("2020-01-02") })
 }
 
 test "one day, one hour and one month are said in the singular" {

@@ -46,6 +46,11 @@ test "service that the plan can't count is refused" {
 }
 
 test "service before the retiree was born is refused" {
+  expect checked_spells(three_slices(), Record {
+    ..plain_record(),
+    born: day("2000-01-01"),
+  }) succeeds
+
   record = Record { ..plain_record(), born: day("2000-01-02") }
   expect checked_spells(three_slices(), record) fails Refusal.service_before_birth(
     day("2000-01-01")
