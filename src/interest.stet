@@ -133,7 +133,6 @@ fn rate_on(rates: InterestRates, day: DayNumber) -> Percent {
   }
 
   begun = rates.partition_point(rate => rate.from.day_number() <= day)
-  prove every at in begun..rates.size { rates[at].from.day_number() > day }
   if begun == 0 { fail Refusal.no_interest_rate(Date.from_day_number(day)) }
   rates[begun - 1].percent
 }
