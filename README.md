@@ -78,25 +78,47 @@ to two places, and percents and factors have up to four. An unknown name is an e
 [NOTES.md](NOTES.md) has the finer rules, and what was decided where the specification is silent.
 
 ## What's proved, and what's tested
-These are proved for every case that `recalculate` accepts:
-- Each day of service is listed in exactly one slice, at its own hours, and no other day is listed.
-- Each slice with service rises once a year by the percent in its own table, compounded to the
-  penny, and the new pension is the sum of the slices. A prorated first increase is only proved to
-  be no more than the table's.
-- The choices in force are the original ones, unless a change is requested and the plan allows it.
-  A lump sum that was chosen as cash is exactly that cash.
-- What's owed is the lump sum and the installments, less all the payments, plus interest that's
-  never negative.
+These are proved of the figures that `recalculate` returns, to the penny, for every case that it
+accepts:
+- **Service.** Each day of service is listed in exactly one slice, at its own hours, and no other day
+  is listed. Every day is between birth and the pension's start, at no more than full time.
+- **Slices.** Each slice earns what its listed days and hours come to at its own accrual. Its
+  reduction is read from its own table, and there's none from its normal age on.
+- **Choices.** The choices in force are the original ones, unless a change is requested and the plan
+  allows it. Each is rightly marked as unchanged, reopened or denied.
+- **The lump sum.** One that was chosen as cash is exactly that cash, and every slice gives up the
+  same fraction for it. One that was chosen as a percent gives up that percent of each slice. Each
+  slice is valued at its own factor for exactly the retiree's age, and a reopened choice is within
+  the plan's limit.
+- **The survivor.** The share and its cost are the option's percents of each reduced slice.
+- **Increases.** Each slice with service, and its survivor's share, rises once a year by the percent
+  in its own table, with the first prorated if the plan says so. No slice falls below what it began
+  at.
+- **Totals.** The pension and the survivor's pension are the sums of their slices, at the start and
+  now, and the monthly pension is a twelfth.
+- **Installments.** There's one for each month whose pay day has come. It's a twelfth of what the
+  slices paid at that time, less the first month's days before the start.
+- **Interest.** It's each day's shortfall at the plan's rate for that day, and the plan has a rate
+  for every day with a shortfall.
+- **Arrears.** What's owed is the lump sum and the installments, less all the payments, plus interest
+  that's never negative. Each payment is counted in the lump sum's account or in its own year's, and
+  none is dated after the calculation.
 
 Two helpers have proofs of their own. The interest is zero if the payments never fell behind, and
 the list of words for a whole number adds back up to that number.
 
-The rest is only tested:
-- The amounts that service earns, the reductions, the exchange for cash, the survivor's share, each
-  installment and the size of the interest are compared with a day-by-day model on random cases,
-  and with cases worked by hand. The tests also show that valid cases are accepted.
-- The explanation's figures are turned from words back into digits by a separate listener, and
-  compared with the calculation, sentence by sentence.
-- The command, its refusals, and a case with 6,000 years of payments.
+The proofs stop at the figures. They take the rules in [NOTES.md](NOTES.md) as right, and they don't
+say that a case is accepted, or that no call panics.
 
-The rules on a file's contents, such as the order of the slices, are checked as it's read.
+The rest is only tested:
+- **That valid cases are accepted.** Random cases are compared with a day-by-day model, and others
+  were worked by hand.
+- **The reason for a refusal.** Rows are taken out of each table of a valid case. It has to be
+  refused for that row if the pension needs it, and otherwise give the same figures.
+- **The whole explanation.** A separate listener turns its words back into digits, in the plan's
+  currency. What it hears is compared with a script of every sentence that should be said, in order.
+  It also adds up each part and the arrears from the words alone.
+- **The command,** with its exit codes, and a case with 6,000 years of payments.
+
+The rules on a file's contents, such as the order of the slices, are checked as it's read. In a plan
+or a record that's built in code, breaking one of them panics.
