@@ -1,5 +1,5 @@
 import ./plan { MayReopen }
-import ./record { Changes }
+import ./record { Changes, Choices }
 import ./samples { plain_record, plain_slice, plan_of }
 
 fn settled(may_reopen: MayReopen, requested_changes: Changes) -> Settled {
@@ -30,3 +30,14 @@ test "reopening the survivor's option doesn't reopen the lump sum" {
 }
 
 expect settled(both_open, Changes { survivor: "all" }) fails Refusal.no_survivor_option("all")
+
+test "asking for no cash isn't a change for someone whose cash was zero" {
+  plan = Plan { ..plan_of([plain_slice("2000-01-01")]), may_reopen: each(both_open, MayReopen {}) }
+  record = Record {
+    ..plain_record(),
+    original_choices: Choices { lump_sum: :cash(0), survivor: "half" },
+    requested_changes: Changes { lump_sum: :no_cash },
+  }
+
+  expect settle(plan, record) is Settled { lump_sum: :no_cash, lump_sum_outcome: :unchanged, .. }
+}
