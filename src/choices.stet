@@ -16,6 +16,15 @@ pub data Settled is Json {
   survivor_outcome: Outcome,
 }
 
+// What a choice asks for, however it's written: a sum of cash, and a percent to give up.
+pub spec fn terms(choice: LumpSum) -> (Int, Int) {
+  match choice {
+    :no_cash => (0, 0)
+    :cash(cash) => (cash.units, 0)
+    :percent(percent) => (0, percent.units)
+  }
+}
+
 // Whether the choice in force is the requested one if the plan allows it, and else the original.
 pub spec fn follows_the_plan(settled: Settled, plan: Plan, record: Record) -> Bool {
   lump_sum = if plan.may_reopen.lump_sum and record.requested_changes.lump_sum is some(wanted) {
@@ -30,7 +39,8 @@ pub spec fn follows_the_plan(settled: Settled, plan: Plan, record: Record) -> Bo
     record.original_choices.survivor
   }
 
-  settled.lump_sum == lump_sum
+  terms(settled.lump_sum) == terms(lump_sum)
+    and (settled.lump_sum is :no_cash) == (terms(lump_sum) == (0, 0))
     and settled.survivor.name == survivor
     and plan.survivor_options.has(settled.survivor)
 }
@@ -41,8 +51,8 @@ pub spec fn reports_truly(settled: Settled, record: Record) -> Bool {
   changes = record.requested_changes
   is_outcome(
     settled.lump_sum_outcome,
-    has_asked: changes.lump_sum is some(wanted) and wanted != original.lump_sum,
-    has_changed: settled.lump_sum != original.lump_sum,
+    has_asked: changes.lump_sum is some(wanted) and terms(wanted) != terms(original.lump_sum),
+    has_changed: terms(settled.lump_sum) != terms(original.lump_sum),
   )
     and is_outcome(
       settled.survivor_outcome,

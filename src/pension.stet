@@ -63,11 +63,8 @@ spec fn starts_with_the_rest(part: SlicePension, option: SurvivorOption) -> Bool
 // changed choice is held to the plan's limit.
 spec fn pays_for_its_lump_sum(pension: Pension, plan: Plan, record: Record) -> Bool {
   choice = pension.choices.lump_sum
-  limit: Percent = if choice == record.original_choices.lump_sum {
-    100
-  } else {
-    plan.max_given_up_percent
-  }
+  is_original = choices.terms(choice) == choices.terms(record.original_choices.lump_sum)
+  limit: Percent = if is_original { 100 } else { plan.max_given_up_percent }
 
   lump_sum.follows_the_choice(
     choice,

@@ -1,9 +1,9 @@
 import ./model { Figures }
 import ./money { Money, TooLarge }
 import ./random_cases { Case, random_case }
-import ./record { Payment }
+import ./record { LumpSum, Payment }
 import ./refusal { Refusal }
-import ./samples { day, plain_record, plain_slice, plan_of }
+import ./samples { day, plain_record, plain_slice, plan_of, spell }
 
 // Returns none if the lump sum is refused, which is the only refusal that a random case can get.
 fn tried(given: Case) -> Recalculation? {
@@ -58,6 +58,32 @@ test "changing one slice's increases leaves the others alone" (seed: u64) {
   given.plan.slices[0].increases = :fixed(50)
   after = tried(given) else panic("increases don't affect the lump sum")
   expect after.pension.slices[1..] == before.pension.slices[1..]
+}
+
+// This goes by the figures alone, so it holds whatever the claims take a choice to mean.
+test "two choices of lump sum that come to the same figures aren't told apart" (seed: u64) {
+  lump_sums: List<LumpSum> = [:no_cash, :cash(0), :percent(0), :cash(20), :percent(20)]
+  var given = random_case(seed)
+  given.record.service = [spell("2010-01-01", "2015-12-31", 30)]
+  given.record.requested_changes.lump_sum = none
+  results = lump_sums.map(choice => {
+    var chosen = copy given
+    chosen.record.original_choices.lump_sum = choice
+    recalculate(chosen.plan, chosen.record, chosen.as_of)
+  })
+
+  for first, before in results {
+    for second, after in results {
+      given.record.original_choices.lump_sum = lump_sums[first]
+      given.record.requested_changes.lump_sum = lump_sums[second]
+      asked = recalculate(given.plan, given.record, given.as_of)
+      if figures_of(before) == figures_of(after) {
+        expect before == after and asked == before
+      } else {
+        expect asked.pension.choices.lump_sum_outcome is not :unchanged
+      }
+    }
+  }
 }
 
 test "figures that are too large to hold are refused" {

@@ -8,6 +8,7 @@ import ./listener { digits }
 import ./pension { SlicePension }
 import ./random_cases { Case }
 import ./recalculation { Recalculation }
+import ./record { LumpSum }
 
 type Line = Text?
 
@@ -78,6 +79,10 @@ fn outcome(has_asked: Bool, is_allowed: Bool) -> List<Line> {
   ]
 }
 
+fn takes_cash(choice: LumpSum) -> Bool {
+  choice is :cash(cash) and cash > 0 or choice is :percent(percent) and percent > 0
+}
+
 fn lump_sum(given: Case, found: Recalculation) -> List<Line> {
   original = given.record.original_choices.lump_sum
   wanted = given.record.requested_changes.lump_sum else original
@@ -88,14 +93,15 @@ fn lump_sum(given: Case, found: Recalculation) -> List<Line> {
     .sum(payment => payment.amount)
 
   var lines: List<Line> = ["Next is your lump sum."]
-  lines.append(outcome(wanted != original, given.plan.may_reopen.lump_sum))
-  if choice is :percent(percent) {
+  has_asked = wanted != original and (takes_cash(wanted) or takes_cash(original))
+  lines.append(outcome(has_asked, given.plan.may_reopen.lump_sum))
+  if choice is :percent(percent) and percent > 0 {
     lines.push("You chose to give up {digits(percent)} percent of your pension for cash.")
   }
 
   lines + [
-    when(choice is :no_cash, "You chose not to take a lump sum."),
-    when(choice is :cash(_), "You chose a fixed sum of cash."),
+    when(not takes_cash(choice), "You chose not to take a lump sum."),
+    when(choice is :cash(cash) and cash > 0, "You chose a fixed sum of cash."),
     when(due > 0, "Your lump sum comes to ${due}."),
     when(due > 0 or paid > 0, "As a lump sum, you were paid ${paid}."),
   ]
