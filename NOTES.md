@@ -41,6 +41,8 @@ SPEC.md names no plan, so each of these was decided here. Check them against a r
   other. Interest that was earned during a shortfall is set against any later overpayment.
 - A table needs only the rows that the case uses. A slice without service needs none, and isn't
   mentioned in the explanation, which calls the other slices parts and numbers them from one.
+- A lump sum of zero cash or zero percent is the same choice as `"no_cash"`, and is reported as that.
+  Two survivor options are different choices if their names differ, even on the same terms.
 - Asking for the choice that was already made isn't a change. A change that the plan doesn't allow
   is explained, and the rest is still worked out. A reopened lump sum above the limit is refused.
 - A case is refused if spells overlap or exceed full time, if service is before birth, before the

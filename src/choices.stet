@@ -76,13 +76,21 @@ pub fn settle(plan: Plan, record: Record) -> Settled {
 
   original = record.original_choices
   changes = record.requested_changes
-  (lump_sum, lump_sum_outcome) =
-    decide(original.lump_sum, changes.lump_sum, plan.may_reopen.lump_sum)
+  (lump_sum, lump_sum_outcome) = decide(
+    normalized(original.lump_sum),
+    changes.lump_sum.map(wanted => normalized(wanted)),
+    plan.may_reopen.lump_sum,
+  )
   (name, survivor_outcome) = decide(original.survivor, changes.survivor, plan.may_reopen.survivor)
   survivor = plan.survivor_options.first_where(option => option.name == name)
     else fail Refusal.no_survivor_option(name)
 
   Settled { lump_sum, lump_sum_outcome, survivor, survivor_outcome }
+}
+
+// There are three ways to write that no cash is taken, and they're all one choice.
+fn normalized(choice: LumpSum) -> LumpSum {
+  if choice is :cash(0) | :percent(0) { :no_cash } else { choice }
 }
 
 fn decide<T: Equal + Copy>(original: T, requested: T?, may_reopen: Bool) -> (T, Outcome) {
