@@ -42,3 +42,10 @@ END
 stet run src/main.stet > out
 grep -qxF '12000.00' out
 grep -qxF 'Your corrected pension is twelve thousand euros a year.' out
+
+# Whatever the command can do, a caller can too. So its own source has to work here.
+sed 's|^import \.\./put_right|import pensions/put_right|' "$project/src/main.stet" > src/main.stet
+stet needs --fix
+cp "$project"/examples/*.json .
+stet run src/main.stet -- plan.json record.json --as-of 2027-01-08 > out
+diff "$project/examples/explanation.txt" out
