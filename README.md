@@ -20,18 +20,16 @@ Without `--show`, it prints [the whole explanation](examples/explanation.txt). W
 prints every figure. It exits with 1 if it refuses the case, with 2 for a bad file or option, and
 with 3 if its output was lost.
 
-To call the library from another module in src/:
+To call the library from another Stet project, run `stet add DIR pensions/put_right` there, with this
+folder as DIR. [put_right.stet](put_right.stet) lists all that a caller can use.
 
 ```stet
 import time { Date }
-import ./explanation
-import ./plan { Plan }
-import ./recalculation
-import ./record { Record }
+import pensions/put_right { Plan, Record }
 
 pub fn spoken(plan: Plan, record: Record, today: Date) -> Text {
-  found = recalculation.recalculate(plan, record, today)  // It fails with a Refusal or TooLarge.
-  explanation.text(explanation.explain(found))
+  found = put_right.recalculate(plan, record, today)  // It fails with a Refusal or TooLarge.
+  put_right.text(put_right.explain(found))
 }
 ```
 
@@ -119,6 +117,7 @@ The rest is only tested:
   currency. What it hears is compared with a script of every sentence that should be said, in order.
   It also adds up each part and the arrears from the words alone.
 - **The command,** with its exit codes, and a case with 6,000 years of payments.
+- **Use from another project,** which adds the library, and runs the command's own source.
 
 The rules on a file's contents, such as the order of the slices, are checked as it's read. In a plan
 or a record that's built in code, breaking one of them panics.

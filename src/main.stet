@@ -4,12 +4,7 @@ import io
 import json { Json }
 import system
 import time { Date }
-import ./explanation
-import ./money { TooLarge }
-import ./plan { Plan }
-import ./recalculation { Recalculation }
-import ./record { Record }
-import ./refusal { Refusal }
+import ../put_right { Plan, Recalculation, Record, Refusal, TooLarge }
 
 // Recalculates a pension from a corrected service record.
 data Options {
@@ -36,8 +31,8 @@ fn load<T: Json + Owned>(file: cli.File) -> T {
 
 fn output_for(found: Recalculation, show: Show) -> Text {
   match show {
-    :explanation => explanation.text(explanation.explain(found))
-    :summary => explanation.text([explanation.summary(found)])
+    :explanation => put_right.text(put_right.explain(found))
+    :summary => put_right.text([put_right.summary(found)])
     :json => json.pretty(json.encode(found)) + "\n"
   }
 }
@@ -45,7 +40,7 @@ fn output_for(found: Recalculation, show: Show) -> Text {
 fn run(options: Options) {
   plan = load<Plan>(options.plan)
   record = load<Record>(options.record)
-  found = recalculation.recalculate(plan, record, options.as_of) catch e {
+  found = put_right.recalculate(plan, record, options.as_of) catch e {
     message = match e {
       Refusal(refusal) => "{refusal}"
       TooLarge(_) => "a figure is too large to hold"

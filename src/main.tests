@@ -1,6 +1,5 @@
 // These tests run the real main on a simulated machine.
 import server/scenarios { CommandResult, read_file, run_command, start_command, write_file }
-import ./recalculation { Recalculation }
 
 const example_plan: Str = embed "../examples/plan.json"
 const example_record: Str = embed "../examples/record.json"
