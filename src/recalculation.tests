@@ -52,6 +52,17 @@ test "a retiree who was paid correctly is owed nothing" (seed: u64) {
   expect tried(given)?.arrears is some(Arrears { shortfall: 0, interest: 0, owed: 0, .. })
 }
 
+test "service is listed oldest first, and the record's order changes nothing" (seed: u64) {
+  var given = random_case(seed)
+  found = tried(given) else return
+  spells = found.pension.slices.flat_map(part => part.earning.service)
+  expect spells.map(spell => spell.from).is_sorted()
+
+  given.record.service.reverse()
+  given.record.payments.reverse()
+  expect tried(given) == found
+}
+
 test "changing one slice's increases leaves the others alone" (seed: u64) {
   var given = random_case(seed)
   before = tried(given) else return
