@@ -13,6 +13,18 @@ SPEC.md names no plan, so each of these was decided here. Check them against a r
   made then. The day itself can't be reopened.
 - **What is the survivor's share a share of?** Each slice after its early retirement reduction, and
   before anything is given up for the survivor's option or the lump sum.
+- **Should an unlikely payment be refused?** One that's dated any time before the start counts, even
+  before birth, and two that are alike both count. So a mistyped year or a repeated line lowers
+  what's owed, with no warning. Refusing them needs the plan's word on how early it may pay.
+- **Is a payment that's made a few days early an overpayment?** It is until its pay day, so someone
+  who was paid correctly can hear that they were overpaid. The month could count once it's paid.
+- **Should a gap in the reductions or the interest rates be refused?** A missing reduction is read
+  from the line between its neighbors, and the last rate runs on for good. A plan could instead list
+  every month, and give its rates an end.
+- **Should a reopened lump sum above the limit stop the whole case?** It does, even if it's smaller
+  than the original. It could be denied and explained, as other changes are.
+- **May a new survivor option take the original cash above the limit?** It may, though the option's
+  cost leaves less pension to give up. The new option could be denied instead.
 
 ## Rules that must always hold
 1. Each day that I worked counts in exactly one slice of my pension, and no other day counts.
@@ -27,8 +39,9 @@ SPEC.md names no plan, so each of these was decided here. Check them against a r
   steps use the rounded amount. Interest is rounded once, at the end.
 - Age is counted in complete months, so starting a day before the normal age is a month early.
   Someone born on February 29 has their birthday on March 1 in other years.
-- Between two rows of a table of reductions, the percent lies on a straight line. That and a
-  prorated increase are rounded to four places in the retiree's favor.
+- Between two rows of a table of reductions, the percent lies on a straight line, which starts from
+  no reduction at no months. That and a prorated increase are rounded to four places in the
+  retiree's favor.
 - A late start earns no uplift. Final pay is used as given, so revalue it first for someone who left
   before their pension began.
 - An increase that falls on the pension's first day doesn't apply.

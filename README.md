@@ -18,7 +18,7 @@ Build it with `stet build`, and then:
 
 Without `--show`, it prints [the whole explanation](examples/explanation.txt). With `--show json`, it
 prints every figure. It exits with 1 if it refuses the case, with 2 for a bad file or option, and
-with 3 if its output was lost.
+with 3 if its output was lost, or 141 if that's because a pipe was closed.
 
 To call the library from another Stet project, run `stet add DIR pensions/put_right` there, with this
 folder as DIR. [put_right.stet](put_right.stet) lists all that a caller can use.
@@ -111,11 +111,13 @@ say that a case is accepted, or that no call panics.
 The rest is only tested:
 - **That valid cases are accepted.** Random cases are compared with a day-by-day model, and others
   were worked by hand.
-- **The reason for a refusal.** Rows are taken out of each table of a valid case. It has to be
-  refused for that row if the pension needs it, and otherwise give the same figures.
+- **The reason for a refusal.** A cash factor, a year's increase, a survivor option, the last
+  reduction or the first interest rates are taken out of a valid case. It has to be refused for that
+  row if the pension needs it, and otherwise give the same figures. Any other missing reduction or
+  interest rate goes unnoticed, since the rows that are left cover its place.
 - **The whole explanation.** A separate listener turns its words back into digits, in the plan's
   currency. What it hears is compared with a script of every sentence that should be said, in order.
-  It also adds up each part and the arrears from the words alone.
+  It also adds up each part and the arrears from the words alone. Service is told oldest first.
 - **The command,** with its exit codes, and a case with 6,000 years of payments.
 - **Use from another project,** which adds the library, and runs the command's own source.
 
