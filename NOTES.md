@@ -1,30 +1,13 @@
 # Notes
 
 ## Open questions
-SPEC.md names no plan, so each of these was decided here. Check them against a real plan's rules.
-
-- **What if the corrected pension is smaller?** The overpayment is reported and bears no interest.
-  Nothing here decides whether it's recovered.
-- **Is interest simple or compound?** It's simple, at the plan's rate for each day.
-- **What if the original lump sum is above the plan's limit once service is corrected?** It stands,
-  since it was the retiree's choice. The limit applies only to a reopened choice. If the whole
-  pension couldn't have bought that lump sum, the case is refused, for a person to settle.
-- **When does a reopened choice take effect?** From the day the pension began, as if it had been
-  made then. The day itself can't be reopened.
-- **What is the survivor's share a share of?** Each slice after its early retirement reduction, and
-  before anything is given up for the survivor's option or the lump sum.
 - **Should an unlikely payment be refused?** One that's dated any time before the start counts, even
   before birth, and two that are alike both count. So a mistyped year or a repeated line lowers
   what's owed, with no warning. Refusing them needs the plan's word on how early it may pay.
 - **Is a payment that's made a few days early an overpayment?** It is until its pay day, so someone
   who was paid correctly can hear that they were overpaid. The month could count once it's paid.
-- **Should a gap in the reductions or the interest rates be refused?** A missing reduction is read
-  from the line between its neighbors, and the last rate runs on for good. A plan could instead list
-  every month, and give its rates an end.
 - **Should a reopened lump sum above the limit stop the whole case?** It does, even if it's smaller
   than the original. It could be denied and explained, as other changes are.
-- **May a new survivor option take the original cash above the limit?** It may, though the option's
-  cost leaves less pension to give up. The new option could be denied instead.
 
 ## Rules that must always hold
 1. Each day that I worked counts in exactly one slice of my pension, and no other day counts.
@@ -35,6 +18,18 @@ SPEC.md names no plan, so each of these was decided here. Check them against a r
 6. If a table lacks something that my pension needs, the case is refused. Nothing is guessed.
 
 ## Other rules
+- If the corrected pension is smaller, the overpayment is reported and bears no interest. Nothing
+  here decides whether it's recovered.
+- Interest is simple, at the plan's rate for each day.
+- The original lump sum stands even if the correction, or the cost of a new survivor option, takes it
+  above the plan's limit. The limit applies only to a reopened choice. If the whole pension couldn't
+  have bought the original lump sum, the case is refused, for a person to settle.
+- A reopened choice takes effect from the day the pension began, as if it had been made then. The
+  day itself can't be reopened.
+- The survivor's share is a share of each slice after its early retirement reduction, and before
+  anything is given up for the survivor's option or the lump sum.
+- A gap in the reductions or the interest rates isn't refused. A missing reduction is read from the
+  line between its neighbors, and each rate runs on until the next, or for good if it's the last.
 - Each amount is rounded to the nearest penny where it's worked out, and a half rounds up. Later
   steps use the rounded amount. Interest is rounded once, at the end.
 - Age is counted in complete months, so starting a day before the normal age is a month early.
