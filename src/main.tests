@@ -22,6 +22,28 @@ fn complaint(file: Str, piece: Str, replacement: Str) -> Text {
   "{ended.exit_code} {ended.stderr.trim().trim_prefix("put-right: ")}"
 }
 
+// Runs the example as of a day, with pieces of its files replaced.
+fn run_changed(as_of: Str, changes: [(Str, Str)], show: Str = "explanation") -> CommandResult {
+  var plan: Text = example_plan, record: Text = example_record
+  for (piece, replacement) in changes {
+    expect plan.contains(piece) != record.contains(piece)
+    plan = plan.replace(piece, replacement)
+    record = record.replace(piece, replacement)
+  }
+
+  write_file("plan", plan)
+  write_file("record", record)
+  run_command("plan record --as-of {as_of} --show {show}")
+}
+
+fn figures(as_of: Str, changes: [(Str, Str)]) -> Recalculation {
+  json.decode<Recalculation>(run_changed(as_of, changes, "json").stdout)
+}
+
+fn refused(message: Str) -> CommandResult {
+  CommandResult { exit_code: 1, stderr: "put-right: {message}\n" }
+}
+
 test "the example's figures" with scenarios {
   with_tool(() => {
     found = json.decode<Recalculation>(run_command("{example} --show json").stdout)
@@ -70,6 +92,39 @@ test "a case that can't be worked out exits with 1, and says why" with scenarios
       == "1 the plan has no interest rate for 2022-07-01"
     expect run_command("plan record --as-of 2022-06-30").stderr
       == "put-right: the pension doesn't start until 2022-07-01\n"
+  })
+}
+
+const last_payment = `{"on": "2026-12-28", "amount": 863.87}`
+
+fn refused_until(pay_day: Str, paid_on: Str) -> CommandResult {
+  refused(
+    "the payment on {paid_on} may be an early one for the pay day on {pay_day}, "
+      + "so work the case as of that day or later"
+  )
+}
+
+test "a month that was paid early is refused until its pay day" with scenarios {
+  with_tool(() => {
+    early = [("2026-12-28", "2026-12-23")]
+    expect run_changed("2026-12-24", early) == refused_until("2026-12-28", "2026-12-23")
+    expect figures("2026-12-28", early).arrears.owed == 7877.37
+  })
+}
+
+test "a payment seven days before the coming pay day is refused, and eight isn't" with scenarios {
+  with_tool(() => {
+    expect run_changed("2026-12-24", [("2026-12-28", "2026-12-21")])
+      == refused_until("2026-12-28", "2026-12-21")
+    expect figures("2026-12-24", [("2026-12-28", "2026-12-20")]).arrears.owed == 6936.64
+    expect figures("2026-12-24", [(",\n    {last_payment}", "")]).arrears.owed == 7800.89
+  })
+}
+
+test "the coming pay day may be in the next month" with scenarios {
+  with_tool(() => {
+    expect run_changed("2026-12-30", [(`"pay_day": 28`, `"pay_day": 1`)])
+      == refused_until("2027-01-01", "2026-12-28")
   })
 }
 
