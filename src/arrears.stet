@@ -4,6 +4,7 @@ import time { Date, Day, Year, YearMonth }
 import ./increases
 import ./interest { Entry }
 import ./money { Amount, Money }
+import ./payment_checks
 import ./pension { Pension, SlicePension, has_increases_in_order }
 import ./plan { Plan }
 import ./record { Payment, PaymentKind }
@@ -33,7 +34,7 @@ pub spec fn keeps_the_rules(
   payments: [Payment],
   as_of: Date,
 ) -> Bool {
-  payments.all(payment => payment.on <= as_of)
+  payment_checks.can_be_counted(payments, plan.pay_day, as_of)
     and is_balanced(arrears, pension, payments)
     and is_itemized(arrears, payments)
     and has_interest_on_shortfall(arrears, pension, payments, plan, as_of)

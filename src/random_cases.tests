@@ -123,4 +123,6 @@ fn percent_below(edit rng: Rng, limit: Int) -> Percent {
   if rng.below(6) == 0 { 0 } else { Rate.units(rng.below(limit * 10_000)) }
 }
 
-fn later(date: Date, days: Int) -> Date { date.plus_days(days) else panic("the cases are modern") }
+pub fn later(date: Date, days: Int) -> Date {
+  date.plus_days(days) else panic("the cases are modern")
+}

@@ -1,6 +1,7 @@
+import random
 import ./model { Figures }
 import ./money { Money, TooLarge }
-import ./random_cases { Case, random_case }
+import ./random_cases { Case, later, random_case }
 import ./record { LumpSum, Payment }
 import ./refusal { Refusal }
 import ./samples { day, plain_record, plain_slice, plan_of, spell }
@@ -50,6 +51,28 @@ test "a retiree who was paid correctly is owed nothing" (seed: u64) {
   })
 
   expect tried(given)?.arrears is some(Arrears { shortfall: 0, interest: 0, owed: 0, .. })
+}
+
+test "a retiree who was paid each month up to a week early is never told of an overpayment" (
+  seed: u64,
+) {
+  var given = random_case(seed), rng = random.new(seed)
+  given.record.payments = []
+  given.as_of = later(given.as_of, 40)
+  found = tried(given) else return
+  all_paid = found.arrears.installments.map(due => Payment {
+    on: later(due.on, -rng.below(8)),
+    amount: due.amount,
+  }) + [Payment { on: found.pension.start, amount: found.pension.lump_sum, kind: :lump_sum }]
+
+  // A day is refused just when a month has been paid that isn't yet due.
+  for as_of in later(given.as_of, -40).through(later(given.as_of, -7)) {
+    given.record.payments = all_paid.filter(payment => payment.on <= as_of)
+    is_ahead = given.record.payments.count(payment => payment.kind is :pension)
+      > found.arrears.installments.count(due => due.on <= as_of)
+    owed: Money? = recalculate(given.plan, given.record, as_of).arrears.owed catch _ { none }
+    expect owed == if is_ahead { none } else { 0 }
+  }
 }
 
 test "service is listed oldest first, and the record's order changes nothing" (seed: u64) {
