@@ -4,8 +4,6 @@
 - **Should an unlikely payment be refused?** One that's dated any time before the start counts, even
   before birth, and two that are alike both count. So a mistyped year or a repeated line lowers
   what's owed, with no warning. Refusing them needs the plan's word on how early it may pay.
-- **Is a payment that's made a few days early an overpayment?** It is until its pay day, so someone
-  who was paid correctly can hear that they were overpaid. The month could count once it's paid.
 - **Should a reopened lump sum above the limit stop the whole case?** It does, even if it's smaller
   than the original. It could be denied and explained, as other changes are.
 
@@ -41,8 +39,10 @@
   before their pension began.
 - An increase that falls on the pension's first day doesn't apply.
 - The first month is paid for its days from the start, and is never due before the start. The month
-  of the calculation counts only once its pay day has come, so a payment that was made early for it
-  counts as overpaid until then.
+  of the calculation counts only once its pay day has come.
+- Any monthly payment in the seven days before the coming pay day refuses the case, whatever it was
+  for. One that was made earlier than that counts as overpaid until the pay day. There's no coming
+  pay day after the calendar's last, in December 9999.
 - A day's interest is 1/365 of the yearly rate, even in a leap year. The day of the calculation
   earns none.
 - The lump sum and the pension share one balance, so too much of one offsets too little of the

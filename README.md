@@ -63,6 +63,10 @@ to two places, and percents and factors have up to four. An unknown name is an e
 | `requested_changes` | Either choice that the retiree would like to make again, if any |
 | `payments` | All that was received. Mark a lump sum with `"kind": "lump_sum"` |
 
+A case is refused if a monthly payment is dated in the seven days before the first pay day after the
+date of the calculation. It may be that month's pension, paid early, so work the case as of that pay
+day or later.
+
 ## The calculation
 1. Each slice earns final pay times its years of service, over its accrual. A part-time day counts
    in proportion to its hours.

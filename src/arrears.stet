@@ -8,7 +8,6 @@ import ./payment_checks
 import ./pension { Pension, SlicePension, has_increases_in_order }
 import ./plan { Plan }
 import ./record { Payment, PaymentKind }
-import ./refusal { Refusal }
 
 pub data Arrears is Json {
   // Each month's pension that has fallen due.
@@ -135,9 +134,7 @@ pub fn work_out(plan: Plan, pension: Pension, payments: [Payment], as_of: Date) 
   claim if succeeds { keeps_the_rules(result, plan, pension, payments, as_of) }
   claim if succeeds { result.owed >= result.shortfall }
 
-  if payments.first_where(payment => payment.on > as_of) is some(late) {
-    fail Refusal.payment_in_future(late.on)
-  }
+  payment_checks.refuse_doubtful(payments, plan.pay_day, as_of)
 
   installments = installments_due(pension, plan.pay_day, as_of)
   due = installments + [Entry { on: pension.start, amount: pension.lump_sum }]

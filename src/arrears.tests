@@ -1,5 +1,6 @@
 import ./plan { CashFactor, Slice }
 import ./record { Choices, Record }
+import ./refusal { Refusal }
 import ./samples { day, plain_record, plain_slice, plan_of }
 
 // The plain record's pension is 1,000 a month, and 1,100 after an April.

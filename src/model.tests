@@ -2,7 +2,8 @@
 // a time, in hundredths and millionths, and calls none of the library's functions.
 import time { Date }
 import ./plan { Plan, Slice }
-import ./random_cases { Case }
+import ./random_cases { Case, later }
+import ./record { Payment }
 
 pub data Figures {
   days: List<Int>,
@@ -22,6 +23,14 @@ fn nearest(a: i128, b: i128) -> i128 { (2 * a + b) / (2 * b) }
 
 fn complete_months(from: Date, to: Date) -> Int {
   (to.year - from.year) * 12 + to.month - from.month - (if to.day < from.day { 1 } else { 0 })
+}
+
+// The pay day that's still to come in the week after a monthly payment, if there is one.
+pub fn awaited_pay_day(payment: Payment, plan: Plan, as_of: Date) -> Date? {
+  if payment.kind is :lump_sum { return none }
+  payment.on.through(later(payment.on, 7)).first_where(date => {
+    date > as_of and date.day == min(plan.pay_day, time.days_in_month(date.year, date.month))
+  })
 }
 
 // Returns none if the lump sum can't be given.

@@ -1,6 +1,10 @@
 // Which payments can be counted. A doubtful one would lower what's owed with no warning.
 import time { Date, Day }
 import ./record { Payment }
+import ./refusal { Refusal }
+
+// Plans often pay ahead of a holiday, by up to this many days.
+const days_paid_ahead = 7
 
 pub spec fn can_be_counted(payments: [Payment], pay_day: Day, as_of: Date) -> Bool {
   every payment in payments {
@@ -18,4 +22,33 @@ spec fn is_clear_of_pay_days(on: Date, pay_day: Day, as_of: Date) -> Bool {
 
 spec fn is_pay_day(date: Date, pay_day: Day) -> Bool {
   date.day == min(pay_day, time.days_in_month(date.year, date.month))
+}
+
+pub fn refuse_doubtful(payments: [Payment], pay_day: Day, as_of: Date) {
+  claim succeeds == can_be_counted(payments, pay_day, as_of)
+
+  if payments.first_where(payment => payment.on > as_of) is some(late) {
+    fail Refusal.payment_in_future(late.on)
+  }
+
+  // Such a payment would be taken off the arrears before its month was added to them.
+  if next_pay_day(pay_day, as_of) is some(next)
+      and payments.first_where(payment => is_paid_ahead(payment, next)) is some(early) {
+    fail Refusal.payment_before_pay_day(early.on, next)
+  }
+}
+
+fn is_paid_ahead(payment: Payment, due: Date) -> Bool {
+  payment.kind == :pension and time.days_between(payment.on, due) <= days_paid_ahead
+}
+
+// The first pay day after `as_of`, or none if the calendar ends before it.
+fn next_pay_day(pay_day: Day, as_of: Date) -> Date? {
+  claim if result is some(next) { next > as_of and is_pay_day(next, pay_day) }
+  claim every date: Date {
+    if date > as_of and is_pay_day(date, pay_day) { result is some(next) and next <= date }
+  }
+
+  this_month = as_of.with_day(pay_day)
+  if this_month > as_of { this_month } else { (try as_of.plus_months(1)).with_day(pay_day) }
 }

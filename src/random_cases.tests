@@ -2,6 +2,7 @@
 // increases and payments often meet.
 import random { Rng }
 import time { Date }
+import ./model
 import ./money { Amount, Currency, Money, Percent, Rate }
 import ./plan {
   CashFactor, EarlyReduction, Factor, Increases, InterestRate, MayReopen, Plan, Slice,
@@ -30,11 +31,13 @@ pub fn random_case(seed: u64) -> Case {
 
   rng.shuffle(edit service)
 
-  payments = List.filled_by(rng.below(12), _ => Payment {
+  drawn = List.filled_by(rng.below(12), _ => Payment {
     on: later(as_of, -rng.below(time.days_between(start, as_of) + 10)),
     amount: Money.units(rng.below(200_000)),
     kind: if rng.below(4) == 0 { :lump_sum } else { :pension },
   })
+
+  payments = drawn.filter(payment => model.awaited_pay_day(payment, plan, as_of) is none)
 
   record = Record {
     born: later(day("1954-01-01"), rng.below(2000)),

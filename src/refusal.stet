@@ -17,6 +17,7 @@ pub type Refusal =
   | no_increase(slice_from: Date, year: Int)
   | no_interest_rate(Date)
   | payment_in_future(Date)
+  | payment_before_pay_day(paid_on: Date, pay_day: Date)
 
 pub Refusal is Shown {
   fn text(self) -> Text {
@@ -36,6 +37,9 @@ pub Refusal is Shown {
       :no_increase(from, year) => "the slice from {from} has no increase for {year}"
       :no_interest_rate(day) => "the plan has no interest rate for {day}"
       :payment_in_future(day) => "the payment on {day} is after the date of the calculation"
+      :payment_before_pay_day(day, pay_day) =>
+        "the payment on {day} may be an early one for the pay day on {pay_day}, "
+          + "so work the case as of that day or later"
     }
   }
 }

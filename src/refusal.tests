@@ -1,5 +1,6 @@
 // Nothing is guessed. Each test takes something out of a valid case, or adds what can't be so. The
 // case is refused if the pension needs what was taken out, and otherwise no figure changes.
+import ./model
 import ./random_cases { Case, random_case }
 import ./recalculation { Recalculation }
 import ./record { Payment, PaymentKind }
@@ -90,7 +91,7 @@ test "another survivor option is never used" (seed: u64) {
   }
 }
 
-test "a payment of either kind may be dated on the day of the calculation, and no later" (
+test "a payment may be dated on the day of the calculation unless it's early, and no later" (
   seed: u64,
 ) {
   given = random_case(seed)
@@ -100,7 +101,12 @@ test "a payment of either kind may be dated on the day of the calculation, and n
     for at in 0..=given.record.payments.size {
       var paid = copy given
       paid.record.payments.insert(at, Payment { on: given.as_of, amount: 1, kind })
-      expect recalculated(paid) succeeds
+      if model.awaited_pay_day(paid.record.payments[at], given.plan, given.as_of) is some(due) {
+        expect recalculated(paid) fails Refusal.payment_before_pay_day(given.as_of, due)
+      } else {
+        expect recalculated(paid) succeeds
+      }
+
       paid.record.payments[at].on = tomorrow
       expect recalculated(paid) fails Refusal.payment_in_future(tomorrow)
     }
