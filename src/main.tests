@@ -5,7 +5,8 @@ const example_plan: Str = embed "../examples/plan.json"
 const example_record: Str = embed "../examples/record.json"
 const example_explanation: Str = embed "../examples/explanation.txt"
 
-const example = "plan record --as-of 2027-01-08"
+const today = "2027-01-08"
+const example = "plan record --as-of {today}"
 
 fn with_tool(scene: fn()) {
   files = [("plan", example_plan), ("record", example_record)]
@@ -125,6 +126,29 @@ test "the coming pay day may be in the next month" with scenarios {
   with_tool(() => {
     expect run_changed("2026-12-30", [(`"pay_day": 28`, `"pay_day": 1`)])
       == refused_until("2027-01-01", "2026-12-28")
+  })
+}
+
+test "a payment that's more than 31 days before the pension's start is refused" with scenarios {
+  with_tool(() => {
+    lump_sum_day = `"on": "2022-07-01"`
+    expect figures(today, [(lump_sum_day, `"on": "2022-05-31"`)]).arrears.owed == 7886.17
+    expect run_changed(today, [(lump_sum_day, `"on": "2022-05-30"`)])
+      == refused("the payment on 2022-05-30 is more than 31 days before the pension's start")
+    expect run_changed(today, [("2026-01-28", "2016-01-28")])
+      == refused("the payment on 2016-01-28 is more than 31 days before the pension's start")
+  })
+}
+
+test "a payment that's listed twice is refused, and one sum for both isn't" with scenarios {
+  with_tool(() => {
+    expect run_changed(today, [(`"payments": [`, `"payments": [` + "{last_payment},")]) == refused(
+      "the payment on 2026-12-28 is listed twice, "
+        + "so enter them as one sum if both were really received"
+    )
+
+    one_sum = last_payment.replace("863.87", "1727.74")
+    expect figures(today, [(last_payment, one_sum)]).arrears.owed == 7021.26
   })
 }
 
