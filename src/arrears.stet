@@ -33,7 +33,7 @@ pub spec fn keeps_the_rules(
   payments: [Payment],
   as_of: Date,
 ) -> Bool {
-  payment_checks.can_be_counted(payments, plan.pay_day, as_of)
+  payment_checks.can_be_counted(payments, pension.start, plan.pay_day, as_of)
     and is_balanced(arrears, pension, payments)
     and is_itemized(arrears, payments)
     and has_interest_on_shortfall(arrears, pension, payments, plan, as_of)
@@ -134,7 +134,7 @@ pub fn work_out(plan: Plan, pension: Pension, payments: [Payment], as_of: Date) 
   claim if succeeds { keeps_the_rules(result, plan, pension, payments, as_of) }
   claim if succeeds { result.owed >= result.shortfall }
 
-  payment_checks.refuse_doubtful(payments, plan.pay_day, as_of)
+  payment_checks.refuse_doubtful(payments, pension.start, plan.pay_day, as_of)
 
   installments = installments_due(pension, plan.pay_day, as_of)
   due = installments + [Entry { on: pension.start, amount: pension.lump_sum }]

@@ -33,6 +33,15 @@ pub fn awaited_pay_day(payment: Payment, plan: Plan, as_of: Date) -> Date? {
   })
 }
 
+pub fn has_doubtful_payment(given: Case) -> Bool {
+  payments = given.record.payments
+  payments.any(payment => {
+    later(payment.on, 31) < given.record.pension_start
+      or payments.count(other => other == payment) > 1
+      or awaited_pay_day(payment, given.plan, given.as_of) is not none
+  })
+}
+
 // Returns none if the lump sum can't be given.
 pub fn figures(given: Case) -> Figures? {
   Case { plan, record, as_of } = given

@@ -6,9 +6,11 @@ import ./refusal { Refusal }
 // Plans often pay ahead of a holiday, by up to this many days.
 const days_paid_ahead = 7
 
-pub spec fn can_be_counted(payments: [Payment], pay_day: Day, as_of: Date) -> Bool {
+pub spec fn can_be_counted(payments: [Payment], start: Date, pay_day: Day, as_of: Date) -> Bool {
   every payment in payments {
     payment.on <= as_of
+      and payment.on.day_number() >= start.day_number() - 31
+      and payments.count_of(payment) == 1
       and (payment.kind == :lump_sum or is_clear_of_pay_days(payment.on, pay_day, as_of))
   }
 }
@@ -24,8 +26,8 @@ spec fn is_pay_day(date: Date, pay_day: Day) -> Bool {
   date.day == min(pay_day, time.days_in_month(date.year, date.month))
 }
 
-pub fn refuse_doubtful(payments: [Payment], pay_day: Day, as_of: Date) {
-  claim succeeds == can_be_counted(payments, pay_day, as_of)
+pub fn refuse_doubtful(payments: [Payment], start: Date, pay_day: Day, as_of: Date) {
+  claim succeeds == can_be_counted(payments, start, pay_day, as_of)
 
   if payments.first_where(payment => payment.on > as_of) is some(late) {
     fail Refusal.payment_in_future(late.on)

@@ -15,5 +15,10 @@ test next_pay_day {
 }
 
 test "a lump sum is never taken for an early month" {
-  expect refuse_doubtful([paid("2026-12-23", :lump_sum)], 28, day("2026-12-24")) succeeds
+  expect refuse_doubtful(
+    [paid("2026-12-23", :lump_sum)],
+    day("2022-07-01"),
+    28,
+    day("2026-12-24"),
+  ) succeeds
 }

@@ -2,7 +2,7 @@ import random
 import ./model { Figures }
 import ./money { Money, TooLarge }
 import ./random_cases { Case, later, random_case }
-import ./record { LumpSum, Payment }
+import ./record { LumpSum, Payment, PaymentKind }
 import ./refusal { Refusal }
 import ./samples { day, plain_record, plain_slice, plan_of, spell }
 
@@ -72,6 +72,28 @@ test "a retiree who was paid each month up to a week early is never told of an o
       > found.arrears.installments.count(due => due.on <= as_of)
     owed: Money? = recalculate(given.plan, given.record, as_of).arrears.owed catch _ { none }
     expect owed == if is_ahead { none } else { 0 }
+  }
+}
+
+// The payments have few dates and amounts, and those are near each limit, so many lists are
+// refused.
+test "the order of the payments changes no figure, nor whether the case is refused" (seed: u64) {
+  var given = random_case(seed), rng = random.new(seed)
+  if tried(given) is none { return }
+  start = given.record.pension_start
+  days = [later(start, -32), later(start, -31), start, later(given.as_of, -3), given.as_of]
+  for _ in 0..5 {
+    given.record.payments = List.filled_by(rng.below(6), _ => Payment {
+      on: days[rng.below(days.size)],
+      amount: Money.units(10_000 + rng.below(2)),
+      kind: PaymentKind.all[rng.below(2)],
+    })
+
+    found: Recalculation? = recalculate(given.plan, given.record, given.as_of) catch _ { none }
+    expect (found is none) == model.has_doubtful_payment(given)
+
+    rng.shuffle(edit given.record.payments)
+    expect found == (recalculate(given.plan, given.record, given.as_of) catch _ { none })
   }
 }
 
