@@ -1,9 +1,6 @@
 # Notes
 
 ## Open questions
-- **Should an unlikely payment be refused?** One that's dated any time before the start counts, even
-  before birth, and two that are alike both count. So a mistyped year or a repeated line lowers
-  what's owed, with no warning. Refusing them needs the plan's word on how early it may pay.
 - **Should a reopened lump sum above the limit stop the whole case?** It does, even if it's smaller
   than the original. It could be denied and explained, as other changes are.
 
@@ -14,6 +11,7 @@
 4. I'm owed what I should have had, less what I was paid, plus interest. I'm never charged interest.
 5. Every figure that I hear is exactly the figure that was calculated.
 6. If a table lacks something that my pension needs, the case is refused. Nothing is guessed.
+7. The order of my payments never changes my figures, or whether my case is refused.
 
 ## Other rules
 - If the corrected pension is smaller, the overpayment is reported and bears no interest. Nothing

@@ -63,9 +63,15 @@ to two places, and percents and factors have up to four. An unknown name is an e
 | `requested_changes` | Either choice that the retiree would like to make again, if any |
 | `payments` | All that was received. Mark a lump sum with `"kind": "lump_sum"` |
 
-A case is refused if a monthly payment is dated in the seven days before the first pay day after the
-date of the calculation. It may be that month's pension, paid early, so work the case as of that pay
-day or later.
+A doubtful payment would lower what's owed, so a case is refused for any of these:
+- A payment that's dated more than 31 days before the pension's start, or after the calculation.
+- Two payments with the same date, amount and kind. If both were really received, enter them as one
+  sum.
+- A monthly payment in the seven days before the first pay day after the calculation. It may be that
+  month's pension, paid early, so work the case as of that pay day or later.
+
+Other slips in the payments go unnoticed, such as a wrong amount, a missing line, or a wrong date
+that's within those limits.
 
 ## The calculation
 1. Each slice earns final pay times its years of service, over its accrual. A part-time day counts

@@ -6,6 +6,9 @@ import ./refusal { Refusal }
 // Plans often pay ahead of a holiday, by up to this many days.
 const days_paid_ahead = 7
 
+// A payment that's more days than this before the pension's start is taken for a mistyped date.
+const days_before_start = 31
+
 pub spec fn can_be_counted(payments: [Payment], start: Date, pay_day: Day, as_of: Date) -> Bool {
   every payment in payments {
     payment.on <= as_of
@@ -33,11 +36,37 @@ pub fn refuse_doubtful(payments: [Payment], start: Date, pay_day: Day, as_of: Da
     fail Refusal.payment_in_future(late.on)
   }
 
+  if payments.first_where(payment => is_long_before(payment, start)) is some(stray) {
+    fail Refusal.payment_before_start(stray.on)
+  }
+
+  if first_repeat(payments) is some(repeat) { fail Refusal.payment_repeated(repeat.on) }
+
   // Such a payment would be taken off the arrears before its month was added to them.
   if next_pay_day(pay_day, as_of) is some(next)
       and payments.first_where(payment => is_paid_ahead(payment, next)) is some(early) {
     fail Refusal.payment_before_pay_day(early.on, next)
   }
+}
+
+fn is_long_before(payment: Payment, start: Date) -> Bool {
+  time.days_between(payment.on, start) > days_before_start
+}
+
+fn first_repeat(payments: [Payment]) -> Payment? {
+  claim (result is none) == every payment in payments { payments.count_of(payment) == 1 }
+
+  var seen = Set<Payment>()
+  for at, payment in payments {
+    invariant every other: Payment {
+      payments[..at].count_of(other) == if seen.has(other) { 1 } else { 0 }
+    }
+
+    if seen.has(payment) { return payment }
+    seen.add(payment)
+  }
+
+  none
 }
 
 fn is_paid_ahead(payment: Payment, due: Date) -> Bool {
@@ -53,4 +82,9 @@ fn next_pay_day(pay_day: Day, as_of: Date) -> Date? {
 
   this_month = as_of.with_day(pay_day)
   if this_month > as_of { this_month } else { (try as_of.plus_months(1)).with_day(pay_day) }
+}
+
+pub proof fn order_is_ignored(a: [Payment], b: [Payment], start: Date, pay_day: Day, as_of: Date) {
+  require is_permutation(a, b)
+  claim can_be_counted(a, start, pay_day, as_of) == can_be_counted(b, start, pay_day, as_of)
 }

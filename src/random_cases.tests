@@ -37,7 +37,8 @@ pub fn random_case(seed: u64) -> Case {
     kind: if rng.below(4) == 0 { :lump_sum } else { :pension },
   })
 
-  payments = drawn.filter(payment => model.awaited_pay_day(payment, plan, as_of) is none)
+  payments =
+    Set.of(drawn).keys().filter(payment => model.awaited_pay_day(payment, plan, as_of) is none)
 
   record = Record {
     born: later(day("1954-01-01"), rng.below(2000)),

@@ -17,6 +17,8 @@ pub type Refusal =
   | no_increase(slice_from: Date, year: Int)
   | no_interest_rate(Date)
   | payment_in_future(Date)
+  | payment_before_start(Date)
+  | payment_repeated(Date)
   | payment_before_pay_day(paid_on: Date, pay_day: Date)
 
 pub Refusal is Shown {
@@ -37,6 +39,9 @@ pub Refusal is Shown {
       :no_increase(from, year) => "the slice from {from} has no increase for {year}"
       :no_interest_rate(day) => "the plan has no interest rate for {day}"
       :payment_in_future(day) => "the payment on {day} is after the date of the calculation"
+      :payment_before_start(day) =>
+        "the payment on {day} is more than 31 days before the pension's start"
+      :payment_repeated(day) => "the payment on {day} is listed twice, so enter them as one sum if both were really received"
       :payment_before_pay_day(day, pay_day) =>
         "the payment on {day} may be an early one for the pay day on {pay_day}, "
           + "so work the case as of that day or later"
