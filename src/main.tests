@@ -23,8 +23,11 @@ fn complaint(file: Str, piece: Str, replacement: Str) -> Text {
   "{ended.exit_code} {ended.stderr.trim().trim_prefix("put-right: ")}"
 }
 
+// A piece of one of the example's files, and its replacement.
+type Edit = (Text, Text)
+
 // Runs the example as of a day, with pieces of its files replaced.
-fn run_changed(as_of: Str, changes: [(Str, Str)], show: Str = "explanation") -> CommandResult {
+fn run_changed(as_of: Str, changes: [Edit], show: Str = "explanation") -> CommandResult {
   var plan: Text = example_plan, record: Text = example_record
   for (piece, replacement) in changes {
     expect plan.contains(piece) != record.contains(piece)
@@ -37,7 +40,7 @@ fn run_changed(as_of: Str, changes: [(Str, Str)], show: Str = "explanation") -> 
   run_command("plan record --as-of {as_of} --show {show}")
 }
 
-fn figures(as_of: Str, changes: [(Str, Str)]) -> Recalculation {
+fn figures(as_of: Str, changes: [Edit]) -> Recalculation {
   json.decode<Recalculation>(run_changed(as_of, changes, "json").stdout)
 }
 
@@ -107,7 +110,7 @@ fn refused_until(pay_day: Str, paid_on: Str) -> CommandResult {
 
 test "a month that was paid early is refused until its pay day" with scenarios {
   with_tool(() => {
-    early = [("2026-12-28", "2026-12-23")]
+    early: List<Edit> = [("2026-12-28", "2026-12-23")]
     expect run_changed("2026-12-24", early) == refused_until("2026-12-28", "2026-12-23")
     expect figures("2026-12-28", early).arrears.owed == 7877.37
   })
@@ -149,6 +152,86 @@ test "a payment that's listed twice is refused, and one sum for both isn't" with
 
     one_sum = last_payment.replace("863.87", "1727.74")
     expect figures(today, [(last_payment, one_sum)]).arrears.owed == 7021.26
+  })
+}
+
+// The change to the example's record that also asks for this lump sum.
+fn asking_for(lump_sum: Str) -> Edit {
+  (`"survivor": "enhanced"`, `"survivor": "enhanced", "lump_sum": ` + lump_sum)
+}
+
+// What the retiree hears of a request that's above the limit.
+fn denial(most: Str) -> Text {
+  """
+    Next is your lump sum.
+    You asked to change your choice, but that is more than the plan allows.
+    {most}
+    Your original choice stands.
+    """
+}
+
+const most_percent = "The most you may give up for cash is twenty-five percent of your pension."
+
+// The JSON as it's printed, without its spacing.
+fn printed_json(changes: [Edit]) -> Text {
+  run_changed(today, changes, "json").stdout.words().list().join("")
+}
+
+test "a percent above the limit is denied, and the rest is worked out" with scenarios {
+  with_tool(() => {
+    changes = [asking_for(`{"percent": 30}`)]
+    stdout = example_explanation.replace(
+      "Next is your lump sum.\nYour original choice stands.",
+      denial(most_percent),
+    )
+    expect run_changed(today, changes) == CommandResult { stdout }
+    expect printed_json(changes)
+      .contains(`"lump_sum_outcome":"above_limit","lump_sum_most":{"percent":25.0000},`)
+  })
+}
+
+test "the original lump sum stands even if it's larger than the denied one" with scenarios {
+  with_tool(() => {
+    changes: List<Edit> = [
+      (`"percent": 20}, "survivor"`, `"percent": 30}, "survivor"`),
+      asking_for(`{"percent": 27}`),
+    ]
+    expect run_changed(today, changes).stdout.contains(denial(most_percent))
+    found = figures(today, changes)
+    expect (found.pension.lump_sum, found.arrears.owed) == (56_845.57, 23_824.71)
+  })
+}
+
+test "cash at the limit is granted, and any more is denied" with scenarios {
+  with_tool(() => {
+    at_limit = [asking_for(`{"cash": 47371.30}`)]
+    expect figures(today, at_limit).arrears.owed == 15_855.4
+    expect printed_json(at_limit).contains(`"lump_sum_outcome":"reopened","survivor":`)
+
+    for cash in [`{"cash": 47371.31}`, `{"cash": 500000}`] {
+      expect run_changed(today, [asking_for(cash)]).stdout.contains(
+        denial(
+          "The most cash you may take is forty-seven thousand three hundred and seventy-one pounds "
+            + "and thirty pence."
+        )
+      )
+      expect figures(today, [asking_for(cash)]).arrears.owed == 7886.17
+    }
+  })
+}
+
+test "the most cash is measured with the survivor's option that's in force" with scenarios {
+  with_tool(() => {
+    changes: List<Edit> = [
+      (`"lump_sum": true`, `"lump_sum": true, "survivor": true`),
+      asking_for(`{"cash": 47000}`),
+    ]
+    expect printed_json(changes)
+      .contains(`"lump_sum_outcome":"above_limit","lump_sum_most":{"cash":44529.03},`)
+    found = figures(today, changes)
+    expect found.pension.choices.survivor.name == "enhanced"
+    expect (found.pension.lump_sum, found.pension.now.pension) == (35_623.22, 10_578.78)
+    expect found.arrears.owed == 1947.11
   })
 }
 
