@@ -42,7 +42,7 @@ pub fn has_doubtful_payment(given: Case) -> Bool {
   })
 }
 
-// Returns none if the lump sum can't be given.
+// Returns none if the whole pension couldn't buy the original lump sum.
 pub fn figures(given: Case) -> Figures? {
   Case { plan, record, as_of } = given
   start = record.pension_start
@@ -59,7 +59,6 @@ pub fn figures(given: Case) -> Figures? {
 
   var choices = copy record.original_choices
   changes = record.requested_changes
-  if plan.may_reopen.lump_sum { choices.lump_sum = changes.lump_sum else choices.lump_sum }
   if plan.may_reopen.survivor and changes.survivor is some(name) { choices.survivor = name }
   option = plan.survivor_options.filter(option => option.name == choices.survivor)[0]
 
@@ -76,24 +75,26 @@ pub fn figures(given: Case) -> Figures? {
     factors.push(slice.cash_factors.filter(row => row.age == months_old / 12)[0].factor.units)
   }
 
-  limit = if choices.lump_sum == record.original_choices.lump_sum {
-    million
-  } else {
-    plan.max_given_up_percent.units
-  }
-
   var lump_sum: i128 = 0, value: i128 = 0
   for index, pension in pensions { value += nearest(pension * factors[index], 10_000) }
+  if plan.may_reopen.lump_sum and changes.lump_sum is some(wanted) {
+    limit = plan.max_given_up_percent
+    match wanted {
+      :cash(cash) if cash.units > nearest(value * limit.units, million) => {}
+      :percent(percent) if percent > limit => {}
+      else => choices.lump_sum = wanted
+    }
+  }
+
   for index, edit pension in pensions {
     match choices.lump_sum {
       :no_cash | :cash(0) => {}
       :cash(cash) => {
-        if cash.units > nearest(value * limit, million) { return none }
+        if cash.units > value { return none }
         lump_sum = cash.units
         pension -= nearest(pension * cash.units, value)
       }
       :percent(percent) => {
-        if percent.units > limit { return none }
         given_up = nearest(pension * percent.units, million)
         lump_sum += nearest(given_up * factors[index], 10_000)
         pension -= given_up

@@ -1,6 +1,6 @@
 import random
 import ./model { Figures }
-import ./money { Money, TooLarge }
+import ./money { Money, Percent, TooLarge }
 import ./random_cases { Case, later, random_case }
 import ./record { LumpSum, Payment, PaymentKind }
 import ./refusal { Refusal }
@@ -139,6 +139,35 @@ test "two choices of lump sum that come to the same figures aren't told apart" (
         expect asked.pension.choices.lump_sum_outcome is not :unchanged
       }
     }
+  }
+}
+
+// A case that may choose its lump sum again, under any limit, and hasn't asked to.
+fn free_to_ask(seed: u64, limit: Percent) -> Case {
+  var given = random_case(seed)
+  given.plan.may_reopen.lump_sum = true
+  given.plan.max_given_up_percent = limit
+  given.record.requested_changes.lump_sum = none
+  given
+}
+
+fn after_asking(take given: Case, wanted: LumpSum) -> Recalculation {
+  given.record.requested_changes.lump_sum = wanted
+  recalculate(given.plan, given.record, given.as_of)
+}
+
+test "asking for more than the plan allows leaves the pension and the arrears as they were" (
+  seed: u64,
+  limit: Percent,
+) {
+  given = free_to_ask(seed, limit)
+  before = tried(given) else return
+  var too_much: List<LumpSum> = [:cash(Money.units(Int.max_value()))]
+  if limit < 100 { too_much.append([:percent(limit + 0.0001), :percent(100)]) }
+  for wanted in too_much {
+    asked = after_asking(given, wanted)
+    expect asked.arrears == before.arrears
+    expect Pension { ..asked.pension, choices: before.pension.choices } == before.pension
   }
 }
 
