@@ -1,8 +1,10 @@
 # Notes
 
 ## Open questions
-- **Should a reopened lump sum above the limit stop the whole case?** It does, even if it's smaller
-  than the original. It could be denied and explained, as other changes are.
+- **Should a retiree be told a most that the plan's tables can't value?** A request in percent is
+  judged without cash factors. If one is missing and the original choice doesn't need it, the retiree
+  still hears the most, and asking for that is then refused for the factor. There rule 6 outranks
+  rule 9. The first request could be refused instead, but that would break rule 8.
 
 ## Rules that must always hold
 1. Each day that I worked counts in exactly one slice of my pension, and no other day counts.
@@ -12,6 +14,9 @@
 5. Every figure that I hear is exactly the figure that was calculated.
 6. If a table lacks something that my pension needs, the case is refused. Nothing is guessed.
 7. The order of my payments never changes my figures, or whether my case is refused.
+8. If I ask for more cash than the plan allows, my pension and arrears are exactly as if I hadn't
+   asked.
+9. If I then ask for the most that I was told, I get it.
 
 ## Other rules
 - If the corrected pension is smaller, the overpayment is reported and bears no interest. Nothing
@@ -49,8 +54,12 @@
   mentioned in the explanation, which calls the other slices parts and numbers them from one.
 - A lump sum of zero cash or zero percent is the same choice as `"no_cash"`, and is reported as that.
   Two survivor options are different choices if their names differ, even on the same terms.
-- Asking for the choice that was already made isn't a change. A change that the plan doesn't allow
-  is explained, and the rest is still worked out. A reopened lump sum above the limit is refused.
+- Asking for the choice that was already made isn't a change, even if it's above the limit. A change
+  that the plan doesn't allow is explained, and the rest is still worked out. No most is given if the
+  plan doesn't reopen the lump sum.
+- The most cash is the limit's percent of what the whole pension buys, after the cost of the
+  survivor's option that's in force. So a request in cash needs the factor of every slice that pays
+  anything, however large the request is, and even if the limit is zero.
 - A case is refused if spells overlap or exceed full time, if service is before birth, before the
   first slice or not before the pension's start, or if the start or a payment is after the date of
   the calculation.

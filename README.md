@@ -73,6 +73,11 @@ A doubtful payment would lower what's owed, so a case is refused for any of thes
 Other slips in the payments go unnoticed, such as a wrong amount, a missing line, or a wrong date
 that's within those limits.
 
+A request for a lump sum that's above the plan's limit, or more than the whole pension buys, is
+denied. The original lump sum stands, the rest is worked out, and the retiree hears the most that they
+could have asked for. In the JSON, `pension.choices` then has a `lump_sum_outcome` of `"above_limit"`,
+and a `lump_sum_most` of `{"percent": …}` or `{"cash": …}`, in the form of the request.
+
 ## The calculation
 1. Each slice earns final pay times its years of service, over its accrual. A part-time day counts
    in proportion to its hours.

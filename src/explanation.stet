@@ -98,7 +98,7 @@ fn about_arrears(found: Recalculation) -> Passage {
 fn about_lump_sum(found: Recalculation) -> Passage {
   choices = found.pension.choices
   var said: List<Text> = ["Next is your lump sum."]
-  said.append(about_outcome(choices.lump_sum_outcome))
+  said.append(about_outcome(found, choices.lump_sum_outcome))
   said.push(match choices.lump_sum {
     :no_cash => "You chose not to take a lump sum."
     :cash(_) => "You chose a fixed sum of cash."
@@ -120,7 +120,7 @@ fn about_lump_sum(found: Recalculation) -> Passage {
 fn about_survivor(found: Recalculation) -> Passage {
   option = found.pension.choices.survivor
   var said: List<Text> = ["Next is the pension for your survivor, if you die before them."]
-  said.append(about_outcome(found.pension.choices.survivor_outcome))
+  said.append(about_outcome(found, found.pension.choices.survivor_outcome))
   if option.share == 0 {
     said.push("You chose to leave no survivor's pension.")
   } else {
@@ -138,7 +138,7 @@ fn about_survivor(found: Recalculation) -> Passage {
   Passage { topic: :survivor, sentences: said }
 }
 
-fn about_outcome(outcome: Outcome) -> List<Text> {
+fn about_outcome(found: Recalculation, outcome: Outcome) -> List<Text> {
   match outcome {
     :unchanged => ["Your original choice stands."]
     :reopened => [
@@ -149,6 +149,20 @@ fn about_outcome(outcome: Outcome) -> List<Text> {
       "You asked to change your choice, but the plan does not allow that.",
       "Your original choice stands.",
     ]
+    :above_limit => [
+      "You asked to change your choice, but that is more than the plan allows.",
+      about_most(found),
+      "Your original choice stands.",
+    ]
+  }
+}
+
+fn about_most(found: Recalculation) -> Text {
+  match found.pension.choices.lump_sum_most {
+    some(:percent(percent)) =>
+      "The most you may give up for cash is {speech.percent(percent)} of your pension."
+    some(:cash(cash)) => "The most cash you may take is {say(found, cash)}."
+    some(:no_cash) | none => panic("a request above the limit has a most, in cash or as a percent")
   }
 }
 

@@ -3,7 +3,7 @@ import ./money { Currency, Money, Percent }
 import ./number_words { Count }
 import ./plan { CashFactor, EarlyReduction, Slice }
 import ./random_cases { Case, random_case }
-import ./record { Choices, Hours, Payment, PaymentKind, Record }
+import ./record { Choices, Hours, LumpSum, Payment, PaymentKind, Record }
 import ./samples { day, plain_record, plain_slice, plan_of, spell }
 import ./script
 
@@ -30,6 +30,19 @@ test "the right sentences are heard, in order, each with the figure that was cal
   seed: u64,
 ) {
   if recalculated(seed) is not none { _ = checked(random_case(seed)) }
+}
+
+test "a retiree who asks for too much hears the most, in the form that they asked in" (seed: u64) {
+  var given = random_case(seed)
+  given.plan.may_reopen.lump_sum = true
+  given.record.original_choices.lump_sum = :percent(20)
+  for limit in [Percent(0), 12.3456] {
+    given.plan.max_given_up_percent = limit
+    for wanted in [LumpSum.percent(15), :cash(9_000_000)] {
+      given.record.requested_changes.lump_sum = wanted
+      expect text(checked(given)).contains("more than the plan allows.\nThe most")
+    }
+  }
 }
 
 test "each passage has its topic" (seed: u64) {

@@ -8,7 +8,7 @@ import ./refusal { Refusal }
 // `given_up` has a yearly amount for each slice.
 pub data Exchange { cash: Amount, given_up: List<Amount> }
 
-// Whether `cash` and `given_up` are what the choice makes of `pensions`, within `limit`.
+// Whether `cash` and `given_up` are what the choice makes of `pensions`.
 pub spec fn follows_the_choice(
   choice: LumpSum,
   cash: Amount,
@@ -16,25 +16,56 @@ pub spec fn follows_the_choice(
   pensions: [Amount],
   slices: [Slice],
   age: Int,
-  limit: Percent,
 ) -> Bool {
   given_up.size == slices.size and pensions.size == slices.size and match choice {
     :no_cash | :cash(0) => cash == 0 and given_up.all(amount => amount == 0)
-    :percent(percent) => percent <= limit
-      and (every at, pension in pensions {
-        given_up[at].units == money.percent_of(pension.units, percent)
-      })
+    :percent(percent) => (every at, pension in pensions {
+      given_up[at].units == money.percent_of(pension.units, percent)
+    })
       and has_factors(slices, given_up, age)
       and cash.units == worth(slices, given_up, age)
     :cash(chosen) => {
       most = worth(slices, pensions, age)
       cash == chosen
         and has_factors(slices, pensions, age)
-        and cash.units <= money.percent_of(most, limit)
+        and cash.units <= most
         and every at, pension in pensions {
           given_up[at].units == money.nearest(pension.units * cash.units, most)
         }
     }
+  }
+}
+
+// Whether the choice takes no more than `limit` of `pensions`.
+pub spec fn is_within(
+  choice: LumpSum,
+  pensions: [Amount],
+  slices: [Slice],
+  age: Int,
+  limit: Percent,
+) -> Bool {
+  match choice {
+    :no_cash | :cash(0) => true
+    :percent(percent) => percent <= limit
+    :cash(cash) => cash.units <= money.percent_of(worth(slices, pensions, age), limit)
+  }
+}
+
+// Whether `most` is exactly at the limit, and is in the same form as `wanted`.
+pub spec fn is_the_most(
+  most: LumpSum,
+  wanted: LumpSum,
+  pensions: [Amount],
+  slices: [Slice],
+  age: Int,
+  limit: Percent,
+) -> Bool {
+  match most {
+    :no_cash => false
+    :percent(percent) => wanted is :percent(_) and percent == limit
+    :cash(cash) => wanted is :cash(_)
+      and has_factors(slices, pensions, age)
+      and cash.units == money.percent_of(worth(slices, pensions, age), limit)
   }
 }
 
@@ -58,14 +89,8 @@ spec fn worth_of_one(slices: [Slice], amounts: [Amount], age: Int, at: Int) -> I
   money.nearest(amount.units * row.factor.units, 10_000)
 }
 
-// `pensions` has each slice's yearly pension. At most `limit` of it may be given up.
-pub fn exchange(
-  slices: [Slice],
-  pensions: [Amount],
-  age: Int,
-  choice: LumpSum,
-  limit: Percent,
-) -> Exchange {
+// `pensions` has each slice's yearly pension.
+pub fn exchange(slices: [Slice], pensions: [Amount], age: Int, choice: LumpSum) -> Exchange {
   require pensions.size == slices.size
   claim if succeeds { result.given_up.size == pensions.size }
   claim if succeeds {
@@ -73,7 +98,7 @@ pub fn exchange(
   }
 
   claim if succeeds {
-    follows_the_choice(choice, result.cash, result.given_up, pensions, slices, age, limit)
+    follows_the_choice(choice, result.cash, result.given_up, pensions, slices, age)
   }
 
   claim if choice is :no_cash {
@@ -83,15 +108,40 @@ pub fn exchange(
   match choice {
     :no_cash | :cash(0) => Exchange { cash: 0, given_up: List.filled(pensions.size, 0) }
     :percent(percent) => {
-      if percent > limit { fail Refusal.new_lump_sum_above_limit }
       given_up = pensions.map(pension => money.share(pension, percent))
       Exchange { cash: cash_for(slices, given_up, age), given_up }
     }
     :cash(cash) => {
       most = cash_for(slices, pensions, age)
       if cash > most { fail Refusal.lump_sum_exceeds_pension(most) }
-      if cash > money.share(most, limit) { fail Refusal.new_lump_sum_above_limit }
       Exchange { cash, given_up: pensions.map(pension => fraction_of(pension, cash, most)) }
+    }
+  }
+}
+
+// If `wanted` takes more than `limit` of `pensions`, returns the most that it could have asked for.
+pub fn most_if_exceeded(
+  slices: [Slice],
+  pensions: [Amount],
+  age: Int,
+  wanted: LumpSum,
+  limit: Percent,
+) -> LumpSum? {
+  require pensions.size == slices.size
+  claim if succeeds {
+    (result is none) == is_within(wanted, pensions, slices, age, limit)
+  }
+
+  claim if succeeds and result is some(most) {
+    is_the_most(most, wanted, pensions, slices, age, limit)
+  }
+
+  match wanted {
+    :no_cash | :cash(0) => none
+    :percent(percent) => if percent > limit { :percent(limit) } else { none }
+    :cash(cash) => {
+      most = money.share(cash_for(slices, pensions, age), limit)
+      if cash > most { :cash(most) } else { none }
     }
   }
 }

@@ -83,8 +83,6 @@ test "a case that can't be worked out exits with 1, and says why" with scenarios
       == "1 the slice from 1980-01-01 has no cash factor for age 63"
     expect complaint("record", "standard", "basic")
       == `1 the plan has no survivor option named "basic"`
-    expect complaint("record", `{"survivor": "enhanced"}`, `{"lump_sum": {"percent": 26}}`)
-      == "1 the new lump sum gives up more pension than the plan allows"
     expect complaint("record", `{"percent": 20}`, `{"cash": 200000}`)
       == "1 the lump sum is more than the whole pension buys, which is 189485.19"
     expect complaint("record", "2026-12-28", "2027-01-09")

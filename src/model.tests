@@ -1,9 +1,10 @@
 // A slow, plain version of the calculation, written from README.md and NOTES.md. It goes a day at
 // a time, in hundredths and millionths, and calls none of the library's functions.
 import time { Date }
+import ./money { Money }
 import ./plan { Plan, Slice }
 import ./random_cases { Case, later }
-import ./record { Payment }
+import ./record { LumpSum, Payment }
 
 pub data Figures {
   days: List<Int>,
@@ -12,6 +13,7 @@ pub data Figures {
   survivor: i128,
   monthly: i128,
   lump_sum: i128,
+  lump_sum_most: LumpSum?,
   due: i128,
   interest: i128,
   owed: i128,
@@ -77,11 +79,13 @@ pub fn figures(given: Case) -> Figures? {
 
   var lump_sum: i128 = 0, value: i128 = 0
   for index, pension in pensions { value += nearest(pension * factors[index], 10_000) }
-  if plan.may_reopen.lump_sum and changes.lump_sum is some(wanted) {
+  var lump_sum_most: LumpSum? = none
+  if plan.may_reopen.lump_sum and changes.lump_sum is some(wanted) and wanted != choices.lump_sum {
     limit = plan.max_given_up_percent
+    most_cash = Money.units(Int(nearest(value * limit.units, million)))
     match wanted {
-      :cash(cash) if cash.units > nearest(value * limit.units, million) => {}
-      :percent(percent) if percent > limit => {}
+      :cash(cash) if cash > most_cash => lump_sum_most = :cash(most_cash)
+      :percent(percent) if percent > limit => lump_sum_most = :percent(limit)
       else => choices.lump_sum = wanted
     }
   }
@@ -147,6 +151,7 @@ pub fn figures(given: Case) -> Figures? {
     survivor: survivors.sum(),
     monthly: nearest(pensions.sum(), 12),
     lump_sum,
+    lump_sum_most,
     due,
     interest,
     owed: due - paid + interest,

@@ -1,11 +1,11 @@
 // Rebuilds the whole pension, a slice at a time, from the day that it began.
 import json { Json }
 import time { Date }
-import ./choices { Settled }
+import ./choices { Settled, after_survivor_cost }
 import ./earning { Earning }
 import ./increases { Increase, Timing, Yearly }
 import ./lump_sum
-import ./money { Amount, Percent }
+import ./money { Amount }
 import ./plan { Plan, Slice, SurvivorOption }
 import ./record { Record }
 import ./refusal { Refusal }
@@ -64,17 +64,13 @@ spec fn starts_with_the_rest(part: SlicePension, option: SurvivorOption) -> Bool
 spec fn pays_for_its_lump_sum(pension: Pension, plan: Plan, record: Record) -> Bool {
   choice = pension.choices.lump_sum
   is_original = choices.terms(choice) == choices.terms(record.original_choices.lump_sum)
-  limit: Percent = if is_original { 100 } else { plan.max_given_up_percent }
+  given_up = pension.slices.map(part => part.given_up_for_cash)
+  pensions = pension.slices.map(part => left_for_cash(part))
+  age = record.born.months_until(record.pension_start) / 12
 
-  lump_sum.follows_the_choice(
-    choice,
-    pension.lump_sum,
-    pension.slices.map(part => part.given_up_for_cash),
-    pension.slices.map(part => left_for_cash(part)),
-    plan.slices,
-    record.born.months_until(record.pension_start) / 12,
-    limit,
-  )
+  lump_sum.follows_the_choice(choice, pension.lump_sum, given_up, pensions, plan.slices, age)
+    and (is_original
+      or lump_sum.is_within(choice, pensions, plan.slices, age, plan.max_given_up_percent))
 }
 
 spec fn left_for_cash(part: SlicePension) -> Amount {
@@ -97,6 +93,8 @@ pub spec fn keeps_the_rules(pension: Pension, plan: Plan, record: Record, as_of:
     prorates_first: plan.prorates_first_increase,
   }
 
+  before_cash = pension.slices.map(part => left_for_cash(part))
+
   pension.start == record.pension_start
     and pension.start <= as_of
     and pension.slices.size == plan.slices.size
@@ -110,8 +108,9 @@ pub spec fn keeps_the_rules(pension: Pension, plan: Plan, record: Record, as_of:
         and has_own_increases(part, plan.slices[index], timing)
     })
     and adds_up(pension)
-    and choices.follows_the_plan(pension.choices, plan, record)
-    and choices.reports_truly(pension.choices, record)
+    and choices.follows_the_plan(pension.choices, plan, record, before_cash)
+    and choices.reports_truly(pension.choices, plan, record)
+    and choices.gives_the_most(pension.choices, plan, record, before_cash)
     and pays_for_its_lump_sum(pension, plan, record)
 }
 
@@ -121,23 +120,10 @@ pub fn rebuild(plan: Plan, record: Record, as_of: Date) -> Pension {
   if as_of < record.pension_start { fail Refusal.not_started(record.pension_start) }
 
   earnings = earning.earnings(plan, record)
-  settled = choices.settle(plan, record)
-
-  // The original lump sum stands even if the correction takes it over the plan's limit.
-  limit: Percent = if settled.lump_sum_outcome is :reopened {
-    plan.max_given_up_percent
-  } else {
-    100
-  }
-
-  before_cash = earnings.map(earned => after_survivor_cost(earned, settled.survivor))
-  exchange = lump_sum.exchange(
-    plan.slices,
-    before_cash,
-    record.months_old_at_start() / 12,
-    settled.lump_sum,
-    limit,
-  )
+  settled = choices.settle(plan, record, earnings)
+  before_cash = choices.before_cash(earnings, settled.survivor)
+  exchange =
+    lump_sum.exchange(plan.slices, before_cash, record.months_old_at_start() / 12, settled.lump_sum)
 
   timing = Timing {
     start: record.pension_start,
@@ -164,10 +150,6 @@ pub fn rebuild(plan: Plan, record: Record, as_of: Date) -> Pension {
     now: total(slices.map(part => part.now)),
     slices,
   }
-}
-
-fn after_survivor_cost(earned: Earning, survivor: SurvivorOption) -> Amount {
-  earned.reduced - money.share(earned.reduced, survivor.cost)
 }
 
 fn rebuild_slice(

@@ -45,7 +45,8 @@ test "the limit on lump sums binds a reopened choice, and not the original one" 
   expect rebuild(two_slices(), who_chose(:cash(50_000)), as_of).lump_sum == 50_000
 
   asking = Record { ..who_chose(:no_cash), requested_changes: Changes { lump_sum: :cash(50_000) } }
-  expect rebuild(two_slices(), asking, as_of) fails Refusal.new_lump_sum_above_limit
+  denied = rebuild(two_slices(), asking, as_of)
+  expect (denied.lump_sum, denied.choices.lump_sum_most) == (0, :cash(39_000))
 }
 
 test "a slice without service needs no table of increases" {

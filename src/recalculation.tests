@@ -6,10 +6,11 @@ import ./record { LumpSum, Payment, PaymentKind }
 import ./refusal { Refusal }
 import ./samples { day, plain_record, plain_slice, plan_of, spell }
 
-// Returns none if the lump sum is refused, which is the only refusal that a random case can get.
+// Returns none if the original lump sum is refused, which is the only refusal that a random case
+// can get.
 fn tried(given: Case) -> Recalculation? {
   recalculate(given.plan, given.record, given.as_of) catch e {
-    expect e is Refusal(:lump_sum_exceeds_pension(_) | :new_lump_sum_above_limit)
+    expect e is Refusal(:lump_sum_exceeds_pension(_))
     none
   }
 }
@@ -22,6 +23,7 @@ fn figures_of(found: Recalculation) -> Figures {
     survivor: found.pension.now.survivor.units,
     monthly: found.monthly.units,
     lump_sum: found.pension.lump_sum.units,
+    lump_sum_most: found.pension.choices.lump_sum_most,
     due: found.arrears.total.due.units,
     interest: found.arrears.interest.units,
     owed: found.arrears.owed.units,
@@ -151,6 +153,12 @@ fn free_to_ask(seed: u64, limit: Percent) -> Case {
   given
 }
 
+fn too_much(limit: Percent) -> List<LumpSum> {
+  var requests: List<LumpSum> = [:cash(Money.units(Int.max_value()))]
+  if limit < 100 { requests.append([:percent(limit + 0.0001), :percent(100)]) }
+  requests
+}
+
 fn after_asking(take given: Case, wanted: LumpSum) -> Recalculation {
   given.record.requested_changes.lump_sum = wanted
   recalculate(given.plan, given.record, given.as_of)
@@ -162,12 +170,27 @@ test "asking for more than the plan allows leaves the pension and the arrears as
 ) {
   given = free_to_ask(seed, limit)
   before = tried(given) else return
-  var too_much: List<LumpSum> = [:cash(Money.units(Int.max_value()))]
-  if limit < 100 { too_much.append([:percent(limit + 0.0001), :percent(100)]) }
-  for wanted in too_much {
+  for wanted in too_much(limit) {
     asked = after_asking(given, wanted)
     expect asked.arrears == before.arrears
     expect Pension { ..asked.pension, choices: before.pension.choices } == before.pension
+  }
+}
+
+test "the most that a retiree is told is granted, and the least bit more is denied" (
+  seed: u64,
+  limit: Percent,
+) {
+  var given = free_to_ask(seed, limit)
+  given.record.original_choices.lump_sum = :no_cash
+  for wanted in too_much(limit) {
+    most = after_asking(given, wanted).pension.choices.lump_sum_most else panic("it's too much")
+    granted = after_asking(given, most).pension.choices
+    expect granted.lump_sum == if most is :cash(0) | :percent(0) { :no_cash } else { most }
+    expect granted.lump_sum_most is none
+
+    more: LumpSum = if most is :cash(cash) { :cash(cash + 0.01) } else { :percent(limit + 0.0001) }
+    expect after_asking(given, more).pension.choices.lump_sum_most == most
   }
 }
 

@@ -13,7 +13,6 @@ pub type Refusal =
   | no_survivor_option(name: Text)
   | no_cash_factor(slice_from: Date, age: Int)
   | lump_sum_exceeds_pension(most: Amount)
-  | new_lump_sum_above_limit
   | no_increase(slice_from: Date, year: Int)
   | no_interest_rate(Date)
   | payment_in_future(Date)
@@ -35,7 +34,6 @@ pub Refusal is Shown {
       :no_cash_factor(from, age) => "the slice from {from} has no cash factor for age {age}"
       :lump_sum_exceeds_pension(most) =>
         "the lump sum is more than the whole pension buys, which is {most}"
-      :new_lump_sum_above_limit => "the new lump sum gives up more pension than the plan allows"
       :no_increase(from, year) => "the slice from {from} has no increase for {year}"
       :no_interest_rate(day) => "the plan has no interest rate for {day}"
       :payment_in_future(day) => "the payment on {day} is after the date of the calculation"

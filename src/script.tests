@@ -5,6 +5,7 @@
 // can't agree with this by sharing a slip in the Recalculation.
 import ./increases { Increase }
 import ./listener { digits }
+import ./model
 import ./pension { SlicePension }
 import ./random_cases { Case }
 import ./recalculation { Recalculation }
@@ -79,6 +80,19 @@ fn outcome(has_asked: Bool, is_allowed: Bool) -> List<Line> {
   ]
 }
 
+fn above_limit(most: LumpSum) -> List<Line> {
+  [
+    "You asked to change your choice, but that is more than the plan allows.",
+    match most {
+      :percent(percent) =>
+        "The most you may give up for cash is {digits(percent)} percent of your pension."
+      :cash(cash) => "The most cash you may take is ${cash}."
+      :no_cash => panic("the most is in the form of the request")
+    },
+    "Your original choice stands.",
+  ]
+}
+
 fn takes_cash(choice: LumpSum) -> Bool {
   choice is :cash(cash) and cash > 0 or choice is :percent(percent) and percent > 0
 }
@@ -86,15 +100,20 @@ fn takes_cash(choice: LumpSum) -> Bool {
 fn lump_sum(given: Case, found: Recalculation) -> List<Line> {
   original = given.record.original_choices.lump_sum
   wanted = given.record.requested_changes.lump_sum else original
-  choice = if given.plan.may_reopen.lump_sum { wanted } else { original }
+  has_asked = wanted != original and (takes_cash(wanted) or takes_cash(original))
+  most = if has_asked { model.figures(given)?.lump_sum_most } else { none }
+  choice = if given.plan.may_reopen.lump_sum and most is none { wanted } else { original }
   due = found.pension.lump_sum
   paid = given.record.payments
     .filter(payment => payment.kind is :lump_sum)
     .sum(payment => payment.amount)
 
   var lines: List<Line> = ["Next is your lump sum."]
-  has_asked = wanted != original and (takes_cash(wanted) or takes_cash(original))
-  lines.append(outcome(has_asked, given.plan.may_reopen.lump_sum))
+  lines.append(match most {
+    some(allowed) => above_limit(allowed)
+    none => outcome(has_asked, given.plan.may_reopen.lump_sum)
+  })
+
   if choice is :percent(percent) and percent > 0 {
     lines.push("You chose to give up {digits(percent)} percent of your pension for cash.")
   }
