@@ -3,7 +3,8 @@
 import ./model
 import ./random_cases { Case, random_case }
 import ./recalculation { Recalculation }
-import ./record { Payment, PaymentKind }
+import ./record { LumpSum, Payment, PaymentKind }
+import ./choices { Settled }
 
 fn recalculated(given: Case) -> Recalculation {
   recalculation.recalculate(given.plan, given.record, given.as_of)
@@ -18,8 +19,7 @@ fn expect_refused_if(is_needed: Bool, lacking: Case, reason: Refusal, before: Re
   expect not is_needed and after == before
 }
 
-test "the cash factor of an older or a younger age is never used" (seed: u64) {
-  given = random_case(seed)
+fn take_out_each_cash_factor(given: Case) {
   before = recalculated(given) catch _ { return }
   age = given.record.born.months_until(given.record.pension_start) / 12
   for index, part in before.pension.slices {
@@ -30,9 +30,32 @@ test "the cash factor of an older or a younger age is never used" (seed: u64) {
     // A sum of cash is spread by what each slice is worth, even one whose share rounds to nothing.
     is_valued =
       before.pension.choices.lump_sum is :cash(cash) and cash > 0 and part.at_start.pension > 0
-    is_needed = is_valued or part.given_up_for_cash > 0
+
+    // A request in cash is judged by the same worth, even if it's then denied.
+    is_judged = before.pension.choices.lump_sum_most is some(:cash(_)) and part.at_start.pension > 0
+    is_needed = is_valued or is_judged or part.given_up_for_cash > 0
     expect_refused_if(is_needed, lacking, :no_cash_factor(part.from, age), before)
   }
+}
+
+test "the cash factor of an older or a younger age is never used" (seed: u64) {
+  take_out_each_cash_factor(random_case(seed))
+}
+
+test "a request above the limit needs the cash factors only if it's in cash" (seed: u64) {
+  var given = random_case(seed)
+  given.plan.may_reopen.lump_sum = true
+  for wanted in [LumpSum.cash(9_000_000), :percent(30)] {
+    given.record.requested_changes.lump_sum = wanted
+    take_out_each_cash_factor(given)
+  }
+}
+
+test "a denied request in cash needs the factors, though no cash is taken" {
+  given = random_case(1200)
+  expect recalculated(given).pension.choices
+    is Settled { lump_sum: :no_cash, lump_sum_most: some(:cash(_)), .. }
+  take_out_each_cash_factor(given)
 }
 
 test "another year's increase is never used" (seed: u64) {
