@@ -5,6 +5,9 @@
   judged without cash factors. If one is missing and the original choice doesn't need it, the retiree
   still hears the most, and asking for that is then refused for the factor. There rule 6 outranks
   rule 9. The first request could be refused instead, but that would break rule 8.
+- **Should a first month that was paid on time be refused?** A pension that starts on June 27, with
+  a pay day of 2, is first due on June 27. That payment is in the seven days before July 2, so the
+  case is refused until then, though nothing was paid early.
 
 ## Rules that must always hold
 1. Each day that I worked counts in exactly one slice of my pension, and no other day counts.

@@ -41,6 +41,14 @@ test "the yearly accounts and the lump sum add up to the totals" (seed: u64) {
   expect found.years.sum(year => year.paid) + found.lump_sum.paid == found.total.paid
 }
 
+// Only the first month can be due within a week of the next. So it alone can be paid when it should
+// be, and still look like an early payment of the next month, or the same line twice.
+fn is_first_month_doubtful(given: Case) -> Bool {
+  first = given.record.payments.first_where(payment => payment.kind is :pension) else return false
+  model.awaited_pay_day(first, given.plan, given.as_of) is not none
+    or given.record.payments.count(payment => payment == first) > 1
+}
+
 test "a retiree who was paid correctly is owed nothing" (seed: u64) {
   var given = random_case(seed)
   found = tried(given) else return
@@ -52,7 +60,21 @@ test "a retiree who was paid correctly is owed nothing" (seed: u64) {
     kind: :lump_sum,
   })
 
-  expect tried(given)?.arrears is some(Arrears { shortfall: 0, interest: 0, owed: 0, .. })
+  after: Arrears? = recalculate(given.plan, given.record, given.as_of).arrears catch _ { none }
+  expect (after is none) == is_first_month_doubtful(given)
+  expect after is none | some(Arrears { shortfall: 0, interest: 0, owed: 0, .. })
+}
+
+test "a first month that's paid in the week before the second is refused until then" {
+  plan = Plan { ..plan_of([plain_slice("2000-01-01")]), pay_day: 2 }
+  start = day("2020-06-27")
+  payments = [Payment { on: start, amount: 133.33 }]
+  record = Record { ..plain_record(), pension_start: start, payments }
+  expect recalculate(plan, record, start) fails Refusal.payment_before_pay_day(
+    start,
+    day("2020-07-02"),
+  )
+  expect recalculate(plan, record, day("2020-07-02")).arrears.owed == 1000
 }
 
 test "a retiree who was paid each month up to a week early is never told of an overpayment" (
@@ -67,13 +89,14 @@ test "a retiree who was paid each month up to a week early is never told of an o
     amount: due.amount,
   }) + [Payment { on: found.pension.start, amount: found.pension.lump_sum, kind: :lump_sum }]
 
-  // A day is refused just when a month has been paid that isn't yet due.
+  // A day is refused when a month has been paid that isn't yet due.
   for as_of in later(given.as_of, -40).through(later(given.as_of, -7)) {
     given.record.payments = all_paid.filter(payment => payment.on <= as_of)
     is_ahead = given.record.payments.count(payment => payment.kind is :pension)
       > found.arrears.installments.count(due => due.on <= as_of)
+    is_refused = is_ahead or is_first_month_doubtful(Case { ..given, as_of })
     owed: Money? = recalculate(given.plan, given.record, as_of).arrears.owed catch _ { none }
-    expect owed == if is_ahead { none } else { 0 }
+    expect owed == if is_refused { none } else { 0 }
   }
 }
 

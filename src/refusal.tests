@@ -123,7 +123,9 @@ test "a payment may be dated on the day of the calculation unless it's early, an
   for kind in PaymentKind.all {
     for at in 0..=given.record.payments.size {
       var paid = copy given
-      paid.record.payments.insert(at, Payment { on: given.as_of, amount: 1, kind })
+
+      // No drawn payment is this large, so it repeats none of them.
+      paid.record.payments.insert(at, Payment { on: given.as_of, amount: 2000, kind })
       if model.awaited_pay_day(paid.record.payments[at], given.plan, given.as_of) is some(due) {
         expect recalculated(paid) fails Refusal.payment_before_pay_day(given.as_of, due)
       } else {
