@@ -98,7 +98,10 @@ accepts:
 - **Slices.** Each slice earns what its listed days and hours come to at its own accrual. Its
   reduction is read from its own table, and there's none from its normal age on.
 - **Choices.** The choices in force are the original ones, unless a change is requested and the plan
-  allows it. Each is rightly marked as unchanged, reopened or denied.
+  allows it. A lump sum that may be reopened is granted just when it's within the limit. Each choice
+  is rightly marked as unchanged, reopened, denied or above the limit.
+- **The most.** It's given just when a request is above the limit, in the request's form. It's exactly
+  at the limit, measured with the survivor's option that's in force.
 - **The lump sum.** One that was chosen as cash is exactly that cash, and every slice gives up the
   same fraction for it. One that was chosen as a percent gives up that percent of each slice. Each
   slice is valued at its own factor for exactly the retiree's age, and a reopened choice is within
@@ -114,11 +117,15 @@ accepts:
 - **Interest.** It's each day's shortfall at the plan's rate for that day, and the plan has a rate
   for every day with a shortfall.
 - **Arrears.** What's owed is the lump sum and the installments, less all the payments, plus interest
-  that's never negative. Each payment is counted in the lump sum's account or in its own year's, and
-  none is dated after the calculation.
+  that's never negative. Each payment is counted in the lump sum's account or in its own year's.
+- **Payments.** None is listed twice, or dated after the calculation or more than 31 days before the
+  start. No monthly one is in the seven days before a pay day that's still to come.
 
-Two helpers have proofs of their own. The interest is zero if the payments never fell behind, and
-the list of words for a whole number adds back up to that number.
+Some helpers have proofs of their own:
+- The check on the payments refuses only what's listed above, in whatever order they come.
+- When the choices are settled, asking for the most that was given gets it, unless that's refused.
+- The interest is zero if the payments never fell behind.
+- The list of words for a whole number adds back up to that number.
 
 The proofs stop at the figures. They take the rules in [NOTES.md](NOTES.md) as right, and they don't
 say that a case is accepted, or that no call panics.
@@ -126,10 +133,13 @@ say that a case is accepted, or that no call panics.
 The rest is only tested:
 - **That valid cases are accepted.** Random cases are compared with a day-by-day model, and others
   were worked by hand.
+- **How two whole cases compare.** A request above the limit leaves every figure as it is without
+  one, a case that asks for the most is accepted, and the order of the payments changes no figure.
 - **The reason for a refusal.** A cash factor, a year's increase, a survivor option, the last
   reduction or the first interest rates are taken out of a valid case. It has to be refused for that
   row if the pension needs it, and otherwise give the same figures. Any other missing reduction or
-  interest rate goes unnoticed, since the rows that are left cover its place.
+  interest rate goes unnoticed, since the rows that are left cover its place. The dates that
+  a doubtful payment's refusal names are tested by examples.
 - **The whole explanation.** A separate listener turns its words back into digits, in the plan's
   currency. What it hears is compared with a script of every sentence that should be said, in order.
   It also adds up each part and the arrears from the words alone. Service is told oldest first.
