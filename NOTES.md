@@ -2,9 +2,9 @@
 
 ## Open questions
 - **Should a retiree be told a most that the plan's tables can't value?** A request in percent is
-  judged without cash factors. If one is missing and the original choice doesn't need it, the retiree
-  still hears the most, and asking for that is then refused for the factor. There rule 6 outranks
-  rule 9. The first request could be refused instead, but that would break rule 8.
+  judged without cash factors. If one is missing and the original choice doesn't need it, the
+  retiree still hears the most, and asking for that is then refused for the factor. There rule 6
+  outranks rule 9. The first request could be refused instead, but that would break rule 8.
 - **Should a first month that was paid on time be refused?** A pension that starts on June 27, with
   a pay day of 2, is first due on June 27. That payment is in the seven days before July 2, so the
   case is refused until then, though nothing was paid early.
@@ -25,9 +25,9 @@
 - If the corrected pension is smaller, the overpayment is reported and bears no interest. Nothing
   here decides whether it's recovered.
 - Interest is simple, at the plan's rate for each day.
-- The original lump sum stands even if the correction, or the cost of a new survivor option, takes it
-  above the plan's limit. The limit applies only to a reopened choice. If the whole pension couldn't
-  have bought the original lump sum, the case is refused, for a person to settle.
+- The original lump sum stands even if the correction, or the cost of a new survivor option, takes
+  it above the plan's limit. The limit applies only to a reopened choice. If the whole pension
+  couldn't have bought the original lump sum, the case is refused, for a person to settle.
 - A reopened choice takes effect from the day the pension began, as if it had been made then. The
   day itself can't be reopened.
 - The survivor's share is a share of each slice after its early retirement reduction, and before
@@ -58,8 +58,8 @@
 - A lump sum of zero cash or zero percent is the same choice as `"no_cash"`, and is reported as that.
   Two survivor options are different choices if their names differ, even on the same terms.
 - Asking for the choice that was already made isn't a change, even if it's above the limit. A change
-  that the plan doesn't allow is explained, and the rest is still worked out. No most is given if the
-  plan doesn't reopen the lump sum.
+  that the plan doesn't allow is explained, and the rest is still worked out. No most is given if
+  the plan doesn't reopen the lump sum.
 - The most cash is the limit's percent of what the whole pension buys, after the cost of the
   survivor's option that's in force. So a request in cash needs the factor of every slice that pays
   anything, however large the request is, and even if the limit is zero.

@@ -73,10 +73,11 @@ A doubtful payment would lower what's owed, so a case is refused for any of thes
 Other slips in the payments go unnoticed, such as a wrong amount, a missing line, or a wrong date
 that's within those limits.
 
-A request for a lump sum that's above the plan's limit, or more than the whole pension buys, is
-denied. The original lump sum stands, the rest is worked out, and the retiree hears the most that they
-could have asked for. In the JSON, `pension.choices` then has a `lump_sum_outcome` of `"above_limit"`,
-and a `lump_sum_most` of `{"percent": …}` or `{"cash": …}`, in the form of the request.
+Where the lump sum may be reopened, a request that's above the plan's limit, or for more than the
+whole pension buys, is denied. The original lump sum stands, the rest is worked out, and the retiree
+hears the most that they could have asked for. In the JSON, `pension.choices` then has a
+`lump_sum_outcome` of `"above_limit"`, and a `lump_sum_most` of `{"percent": …}` or `{"cash": …}`,
+in the form of the request.
 
 ## The calculation
 1. Each slice earns final pay times its years of service, over its accrual. A part-time day counts
@@ -98,10 +99,10 @@ accepts:
 - **Slices.** Each slice earns what its listed days and hours come to at its own accrual. Its
   reduction is read from its own table, and there's none from its normal age on.
 - **Choices.** The choices in force are the original ones, unless a change is requested and the plan
-  allows it. A lump sum that may be reopened is granted just when it's within the limit. Each choice
-  is rightly marked as unchanged, reopened, denied or above the limit.
-- **The most.** It's given just when a request is above the limit, in the request's form. It's exactly
-  at the limit, measured with the survivor's option that's in force.
+  allows it. Where the lump sum may be reopened, a new one is granted just when it's within the
+  limit. Each choice is rightly marked as unchanged, reopened, denied or above the limit.
+- **The most.** It's given just when a request is marked as above the limit, in the request's form.
+  It's exactly at the limit, measured with the survivor's option that's in force.
 - **The lump sum.** One that was chosen as cash is exactly that cash, and every slice gives up the
   same fraction for it. One that was chosen as a percent gives up that percent of each slice. Each
   slice is valued at its own factor for exactly the retiree's age, and a reopened choice is within
@@ -138,8 +139,8 @@ The rest is only tested:
 - **The reason for a refusal.** A cash factor, a year's increase, a survivor option, the last
   reduction or the first interest rates are taken out of a valid case. It has to be refused for that
   row if the pension needs it, and otherwise give the same figures. Any other missing reduction or
-  interest rate goes unnoticed, since the rows that are left cover its place. The dates that
-  a doubtful payment's refusal names are tested by examples.
+  interest rate goes unnoticed, since the rows that are left cover its place. The dates that a
+  doubtful payment's refusal names are tested by examples.
 - **The whole explanation.** A separate listener turns its words back into digits, in the plan's
   currency. What it hears is compared with a script of every sentence that should be said, in order.
   It also adds up each part and the arrears from the words alone. Service is told oldest first.
