@@ -1,13 +1,7 @@
 # Notes
 
 ## Open questions
-- **Should a retiree be told a most that the plan's tables can't value?** A request in percent is
-  judged without cash factors. If one is missing and the original choice doesn't need it, the
-  retiree still hears the most, and asking for that is then refused for the factor. There rule 6
-  outranks rule 9. The first request could be refused instead, but that would break rule 8.
-- **Should a first month that was paid on time be refused?** A pension that starts on June 27, with
-  a pay day of 2, is first due on June 27. That payment is in the seven days before July 2, so the
-  case is refused until then, though nothing was paid early.
+None.
 
 ## Rules that must always hold
 1. Each day that I worked counts in exactly one slice of my pension, and no other day counts.
@@ -19,7 +13,12 @@
 7. The order of my payments never changes my figures, or whether my case is refused.
 8. If I ask for more cash than the plan allows, my pension and arrears are exactly as if I hadn't
    asked.
-9. If I then ask for the most that I was told, I get it.
+9. If I then ask for the most that I was told, I get it, unless rule 6 refuses the case.
+10. My old record's figures, plus all the changes, come to exactly my corrected figures and what I'm
+    owed.
+11. Each day whose hours were wrong is in exactly one correction, and no other day is in any, however
+    the spells are cut or ordered.
+12. Giving my old record never changes my corrected figures.
 
 ## Other rules
 - If the corrected pension is smaller, the overpayment is reported and bears no interest. Nothing
@@ -49,6 +48,8 @@
 - Any monthly payment in the seven days before the coming pay day refuses the case, whatever it was
   for. One that was made earlier than that counts as overpaid until the pay day. There's no coming
   pay day after the calendar's last, in December 9999.
+- That goes for a first month that was paid on time too. With a start on June 27 and a pay day of 2,
+  its payment is in the seven days before July 2, so the case is refused until then.
 - A day's interest is 1/365 of the yearly rate, even in a leap year. The day of the calculation
   earns none.
 - The lump sum and the pension share one balance, so too much of one offsets too little of the
@@ -63,6 +64,16 @@
 - The most cash is the limit's percent of what the whole pension buys, after the cost of the
   survivor's option that's in force. So a request in cash needs the factor of every slice that pays
   anything, however large the request is, and even if the limit is zero.
+- A request in percent is judged without cash factors. So if one is missing and the original choice
+  doesn't need it, the retiree still hears the most, and asking for that is refused for the factor.
 - A case is refused if spells overlap or exceed full time, if service is before birth, before the
   first slice or not before the pension's start, or if the start or a payment is after the date of
   the calculation.
+- Each step from the old record to the corrected one is a whole case on the original choices. So it
+  may need a row that the corrected case doesn't, such as the original survivor option, and the
+  original cash has to be affordable at every step, even if the lump sum is reopened.
+- A case's own refusal comes before any about the old service, and then the earliest step that fails
+  is the one that's named. An old spell that ends before it begins, or has no hours, is a bad file,
+  as a corrected one is.
+- A correction that's worth nothing is still listed and explained, and so are new choices that
+  change no figure. A request that's denied, or above the limit, isn't a new choice.
