@@ -67,6 +67,7 @@ pub type MayReopen = plan.MayReopen
 
 // The retiree's record.
 pub type Record = record.Record
+pub type WeeklyHours = record.WeeklyHours
 pub type Hours = record.Hours
 pub type Spell = record.Spell
 pub type Choices = record.Choices

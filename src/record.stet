@@ -20,8 +20,9 @@ pub data Record is Json {
 // The retiree's age on the day the pension began, in complete months.
 pub fn Record.months_old_at_start(self) -> Int { @born.months_until(@pension_start) }
 
-// Hours a week.
-pub type Hours = Decimal(2) where 0 < it <= 168
+// Hours a week. A day without service has zero, and a spell never does.
+pub type WeeklyHours = Decimal(2)
+pub type Hours = WeeklyHours where 0 < it <= 168
 
 // A run of days, including both ends, that were worked at the same weekly hours.
 pub data Spell is Json { from: Date, to: Date, hours: Hours }
