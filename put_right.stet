@@ -5,6 +5,7 @@ pub module
 import time { Date }
 import ./src/arrears
 import ./src/choices
+import ./src/comparison
 import ./src/earning
 import ./src/explanation
 import ./src/increases
@@ -90,10 +91,17 @@ pub type Account = arrears.Account
 pub type YearAccount = arrears.YearAccount
 pub type Entry = interest.Entry
 
+// What each correction is worth.
+pub type Comparison = comparison.Comparison
+pub type Figures = comparison.Figures
+pub type Correction = comparison.Correction
+pub type Change = comparison.Change
+
 // The explanation.
 pub type Passage = explanation.Passage
 pub type Topic = explanation.Topic
 
 // Why a case can't be worked out.
 pub type Refusal = refusal.Refusal
+pub type Cause = refusal.Cause
 pub type TooLarge = money.TooLarge

@@ -4,7 +4,7 @@ import io
 import json { Json }
 import system
 import time { Date }
-import ../put_right { Plan, Recalculation, Record, Refusal, TooLarge }
+import ../put_right { Cause, Plan, Recalculation, Record, Refusal, TooLarge }
 
 // Recalculates a pension from a corrected service record.
 data Options {
@@ -41,12 +41,12 @@ fn run(options: Options) {
   plan = load<Plan>(options.plan)
   record = load<Record>(options.record)
   found = put_right.recalculate(plan, record, options.as_of) catch e {
-    message = match e {
-      Refusal(refusal) => "{refusal}"
-      TooLarge(_) => "a figure is too large to hold"
+    cause: Cause = match e {
+      Refusal(refusal) => :refused(refusal)
+      TooLarge(_) => :too_large
     }
 
-    fail Stop { exit_code: 1, message }
+    fail Stop { exit_code: 1, message: "{cause}" }
   }
 
   output = output_for(found, options.show)

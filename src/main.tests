@@ -1,5 +1,8 @@
 // These tests run the real main on a simulated machine.
 import server/scenarios { CommandResult, read_file, run_command, start_command, write_file }
+import ../put_right { Change, Comparison, Correction, Figures, Hours, Money, Spell, WeeklyHours }
+import ./random_cases { later }
+import ./samples { day, spell }
 
 const example_plan: Str = embed "../examples/plan.json"
 const example_record: Str = embed "../examples/record.json"
@@ -230,6 +233,204 @@ test "the most cash is measured with the survivor's option that's in force" with
     expect found.pension.choices.survivor.name == "enhanced"
     expect (found.pension.lump_sum, found.pension.now.pension) == (35_623.22, 10_578.78)
     expect found.arrears.owed == 1947.11
+  })
+}
+
+// The change to the example's record that gives it this old service.
+fn first_recorded(spells: [Spell]) -> Edit {
+  (`"original_choices"`, `"old_service": ` + json.encode(spells) + `, "original_choices"`)
+}
+
+// The example's spells, with other hours for the part-time one.
+fn example_spells(part_time: Hours) -> List<Spell> {
+  [
+    spell("1988-09-05", "1995-08-31", 37.5),
+    spell("1995-09-01", "2006-08-31", part_time),
+    spell("2006-09-01", "2022-06-30", 37.5),
+  ]
+}
+
+const at_fifteen_hours = first_recorded(example_spells(15))
+const with_original_cash: Edit = (`{"percent": 20}`, `{"cash": 34794.49}`)
+
+fn compared(changes: [Edit]) -> Comparison {
+  figures(today, changes).comparison else panic("the record has an old service")
+}
+
+fn change(pension: Money, survivor: Money, lump_sum: Money, owed: Money) -> Change {
+  Change { pension, survivor, lump_sum, owed }
+}
+
+fn correction(
+  from: Str,
+  to: Str,
+  old_hours: WeeklyHours,
+  hours: WeeklyHours,
+  worth: Change,
+) -> Correction {
+  Correction { from: day(from), to: day(to), old_hours, hours, change: worth }
+}
+
+const from_fifteen_hours = Comparison {
+  old: Figures { pension: 10_366.4, survivor: 6479.01, lump_sum: 34_794.49, owed: 0 },
+  corrections: [
+    correction("1995-09-01", "2006-08-31", 15, 22.5, change(887.6, 554.76, 3102.61, 7886.17)),
+  ],
+}
+
+test "one correction may cross three slices, and the JSON gains only its comparison"
+    with scenarios {
+  with_tool(() => {
+    expect printed_json([at_fifteen_hours])
+      == printed_json([]).trim_suffix("}")
+        + `,"comparison":{`
+        + `"old":{"pension":10366.40,"survivor":6479.01,"lump_sum":34794.49,"owed":0.00},`
+        + `"corrections":[{"from":"1995-09-01","to":"2006-08-31","old_hours":15.00,"hours":22.50,`
+        + `"change":{"pension":887.60,"survivor":554.76,"lump_sum":3102.61,"owed":7886.17}}]}}`
+    expect not printed_json([]).contains("comparison")
+  })
+}
+
+test "the old spells may be cut anywhere, and listed newest first" with scenarios {
+  with_tool(() => {
+    recut = first_recorded([
+      spell("2006-09-01", "2022-06-30", 37.5),
+      spell("2000-01-01", "2006-08-31", 15),
+      spell("1995-09-01", "1999-12-31", 15),
+      spell("1988-09-05", "1995-08-31", 37.5),
+    ])
+    for show in ["explanation", "json"] {
+      expect run_changed(today, [recut], show) == run_changed(today, [at_fifteen_hours], show)
+    }
+  })
+}
+
+const with_four_mistakes = first_recorded([
+  spell("1988-09-04", "1995-08-31", 37.5),
+  spell("1995-09-01", "1999-12-31", 15),
+  spell("2002-01-01", "2006-08-31", 30),
+  spell("2006-09-01", "2022-06-30", 37.5),
+])
+
+test "corrections are made oldest first, and each may go either way" with scenarios {
+  with_tool(() => {
+    expect compared([with_four_mistakes]) == Comparison {
+      old: Figures { pension: 10_803.39, survivor: 6752.14, lump_sum: 36_328.27, owed: 3887.25 },
+      corrections: [
+        correction("1988-09-04", "1988-09-04", 37.5, 0, change(-0.89, -0.55, -2.64, -7.31)),
+        correction("1995-09-01", "1999-12-31", 15, 22.5, change(333.37, 208.34, 1133.52, 2939.38)),
+        correction("2000-01-01", "2001-12-31", 0, 22.5, change(504.28, 315.17, 1805.12, 4510.1)),
+        correction(
+          "2002-01-01",
+          "2006-08-31",
+          30,
+          22.5,
+          change(-386.15, -241.33, -1367.17, -3443.25),
+        ),
+      ],
+    }
+  })
+}
+
+test "choices that are reopened are a last step, and a denied one is no step" with scenarios {
+  with_tool(() => {
+    more_cash = [at_fifteen_hours, asking_for(`{"percent": 25}`)]
+    expect compared(more_cash)
+      == Comparison { ..from_fifteen_hours, new_choices: change(-703.37, 0, 9474.16, 7969.18) }
+    expect figures(today, more_cash).arrears.owed == 15_855.35
+    expect compared([at_fifteen_hours, asking_for(`{"percent": 30}`)]) == from_fifteen_hours
+    expect compared([at_fifteen_hours, (`"lump_sum": true`, `"lump_sum": true, "survivor": true`)])
+      == Comparison {
+        ..from_fifteen_hours,
+        new_choices: change(-675.22, 3516.86, -2273.88, -5939.06),
+      }
+  })
+}
+
+test "a missed payment is owed on the old record too, and isn't a correction" with scenarios {
+  with_tool(() => {
+    changes = [at_fifteen_hours, (`{"on": "2026-01-28", "amount": 847.29},`, "")]
+    expect compared(changes) == Comparison {
+      ..from_fifteen_hours,
+      old: Figures { ..from_fifteen_hours.old, owed: 879.32 },
+    }
+
+    expect figures(today, changes).arrears.owed == 8765.49
+  })
+}
+
+test "a correction doesn't change a lump sum that was chosen as cash" with scenarios {
+  with_tool(() => {
+    found = compared([at_fifteen_hours, with_original_cash])
+    expect found.old == from_fifteen_hours.old
+    expect found.corrections.map(made => made.change) == [change(1117.95, 554.76, 0, 5276.38)]
+  })
+}
+
+test "an old service that was right has no corrections" with scenarios {
+  with_tool(() => {
+    expect compared([first_recorded(example_spells(22.5))]) == Comparison {
+      old: Figures { pension: 11_254, survivor: 7033.77, lump_sum: 37_897.1, owed: 7886.17 },
+      corrections: [],
+    }
+  })
+}
+
+test "if no service was recorded, each spell is a correction" with scenarios {
+  with_tool(() => {
+    found = compared([first_recorded([])])
+    expect found.old == Figures { pension: 0, survivor: 0, lump_sum: 0, owed: -79_861.27 }
+    expect found.corrections.map(made => Spell { from: made.from, to: made.to, hours: made.hours })
+      == example_spells(22.5)
+    expect found.corrections.map(made => made.change.pension) == [2263.78, 2662.8, 6327.42]
+    expect found.corrections.map(made => made.change.owed) == [16_978.5, 20_721.68, 50_047.26]
+  })
+}
+
+test "old spells are checked as corrected ones are, and after them" with scenarios {
+  with_tool(() => {
+    var overlapping = example_spells(15)
+    overlapping[1].from = day("1995-08-31")
+    expect run_changed(today, [first_recorded(overlapping)])
+      == refused("on the old service, 1995-08-31 is in two spells of service")
+    expect run_changed(today, [first_recorded(overlapping), ("2026-12-28", "2027-01-09")])
+      == refused("the payment on 2027-01-09 is after the date of the calculation")
+
+    backward = `"old_service": [{"from": "2000-01-02", "to": "2000-01-01", "hours": 15}], "service"`
+    expect complaint("record", `"service"`, backward)
+      == `2 record: "old_service[0]": ends before it begins`
+  })
+}
+
+test "a step that can't be worked out refuses the case, and is named" with scenarios {
+  with_tool(() => {
+    no_pension = "the lump sum is more than the whole pension buys, which is 0.00"
+    expect run_changed(today, [with_original_cash, first_recorded([])])
+      == refused("on the old service, {no_pension}")
+
+    changes: List<Edit> = [
+      with_original_cash,
+      (`{"from": "1988-09-05", "to": "1995-08-31", "hours": 37.5},`, ""),
+      (`{"from": "1995-09-01", "to": "2006-08-31", "hours": 22.5},`, ""),
+      first_recorded(example_spells(22.5)[..2]),
+    ]
+    expect run_changed(today, changes)
+      == refused("once the correction from 1995-09-01 is made to the old service, {no_pension}")
+  })
+}
+
+test "574 weeks that were wrong in turn are 574 corrections" with scenarios {
+  with_tool(() => {
+    weeks = List.filled_by(574, week => Spell {
+      from: later(day("1995-09-01"), 7 * week),
+      to: later(day("1995-09-07"), 7 * week),
+      hours: if week % 2 == 0 { 15 } else { 16 },
+    })
+
+    found = compared([first_recorded(example_spells(15).filter(each => each.hours != 15) + weeks)])
+    expect (found.old.pension, found.old.owed, found.corrections.size) == (10_425.59, 525.83, 574)
+    expect found.corrections[1]
+      == correction("1995-09-08", "1995-09-14", 16, 22.5, change(1.08, 0.67, 3.24, 9.21))
   })
 }
 

@@ -36,3 +36,19 @@ fn hours_on(spells: [Spell], day: DayNumber) -> WeeklyHours {
   ended = spells.partition_point(spell => spell.to.day_number() < day)
   if spells.get(ended) is some(spell) and spell.from.day_number() <= day { spell.hours } else { 0 }
 }
+
+// Returns the service with every day up to and including `last` put right, and the rest as it was.
+pub fn put_right_through(last: Date, old_spells: [Spell], spells: [Spell]) -> List<Spell> {
+  spells.filter_map(spell => part_through(last, spell))
+    + old_spells.filter_map(spell => part_after(last, spell))
+}
+
+fn part_through(last: Date, spell: Spell) -> Spell? {
+  if spell.from.day_number() > last.day_number() { return none }
+  if spell.to.day_number() <= last.day_number() { spell } else { Spell { ..spell, to: last } }
+}
+
+fn part_after(last: Date, spell: Spell) -> Spell? {
+  if spell.to.day_number() <= last.day_number() { return none }
+  Spell { ..spell, from: Date.from_day_number(max(spell.from.day_number(), last.day_number() + 1)) }
+}

@@ -35,3 +35,12 @@ test "a mistake may be on the calendar's first or last day" {
   expect find([], [spell("9999-12-31", "9999-12-31", 1)])
     == [mistake("9999-12-31", "9999-12-31", 0, 1)]
 }
+
+test "spells of both records are cut after the last day that's put right" {
+  old_spells = [spell("2000-01-01", "2009-12-31", 10)]
+  spells = [spell("2005-01-01", "2014-12-31", 20)]
+  expect put_right_through(day("1999-12-31"), old_spells, spells) == old_spells
+  expect put_right_through(day("2005-01-01"), old_spells, spells)
+    == [spell("2005-01-01", "2005-01-01", 20), spell("2005-01-02", "2009-12-31", 10)]
+  expect put_right_through(day("9999-12-31"), old_spells, spells) == spells
+}

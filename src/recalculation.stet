@@ -2,6 +2,7 @@
 import json { Json }
 import time { Date }
 import ./arrears { Arrears }
+import ./comparison { Comparison }
 import ./money { Amount, Currency }
 import ./pension { Pension }
 import ./plan { Plan }
@@ -16,6 +17,8 @@ pub data Recalculation is Json {
   // The retiree's pension for a whole month, at the rate in force on `as_of`.
   monthly: Amount,
   arrears: Arrears,
+  // There's one if the record gives its old service.
+  comparison: Comparison? = none,
 }
 
 // Works out the pension and the arrears as they stand on `as_of`. It fails with a Refusal if the
@@ -75,13 +78,15 @@ pub fn recalculate(plan: Plan, record: Record, as_of: Date) -> Recalculation {
   claim if succeeds { result.arrears.owed >= result.arrears.shortfall }
 
   rebuilt = pension.rebuild(plan, record, as_of)
+  accounts = arrears.work_out(plan, rebuilt, record.payments, as_of)
   Recalculation {
     as_of,
     currency: plan.currency,
     final_pay: record.final_pay,
     full_time_hours: record.full_time_hours,
     monthly: arrears.monthly(rebuilt.now.pension),
-    arrears: arrears.work_out(plan, rebuilt, record.payments, as_of),
+    comparison: comparison.compare(plan, record, as_of, rebuilt, accounts),
+    arrears: accounts,
     pension: rebuilt,
   }
 }

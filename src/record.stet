@@ -11,6 +11,8 @@ pub data Record is Json {
   full_time_hours: Hours,
   // The corrected service, in any order.
   service: List<Spell>,
+  // The service as it was first recorded, if it's known. It's empty if none was recorded.
+  old_service: List<Spell>? = none,
   original_choices: Choices,
   requested_changes: Changes = Changes {},
   // Everything that has been received, in any order.

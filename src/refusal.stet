@@ -19,6 +19,11 @@ pub type Refusal =
   | payment_before_start(Date)
   | payment_repeated(Date)
   | payment_before_pay_day(paid_on: Date, pay_day: Date)
+  // The corrected case can be worked out, but a step on the way to it can't. `correction` is the
+  // first day of that step's correction, or none for the old service as it stood.
+  | old_service(correction: Date?, cause: Cause)
+
+pub type Cause = refused(Refusal) | too_large
 
 pub Refusal is Shown {
   fn text(self) -> Text {
@@ -43,6 +48,18 @@ pub Refusal is Shown {
       :payment_before_pay_day(day, pay_day) =>
         "the payment on {day} may be an early one for the pay day on {pay_day}, "
           + "so work the case as of that day or later"
+      :old_service(none, cause) => "on the old service, {cause}"
+      :old_service(some(day), cause) =>
+        "once the correction from {day} is made to the old service, {cause}"
+    }
+  }
+}
+
+pub Cause is Shown {
+  fn text(self) -> Text {
+    match self {
+      :refused(refusal) => "{refusal}"
+      :too_large => "a figure is too large to hold"
     }
   }
 }

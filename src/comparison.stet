@@ -1,0 +1,129 @@
+// Goes from the old record to the corrected one a step at a time, to find what each step is worth.
+import json { Json }
+import time { Date }
+import ./arrears { Arrears }
+import ./mistakes { Mistake }
+import ./money { Amount, Money, TooLarge }
+import ./pension { Pension }
+import ./plan { Plan }
+import ./record { Changes, Record, Spell, WeeklyHours }
+import ./refusal { Cause, Refusal }
+import ./service
+
+pub data Comparison is Json {
+  // The case on the old service and the original choices.
+  old: Figures,
+  // Oldest first. Each one's worth is measured with the earlier ones already put right.
+  corrections: List<Correction>,
+  // The last step, if either choice is reopened.
+  new_choices: Change? = none,
+}
+
+// `pension` and `survivor` are yearly, as of the calculation. `owed` is negative if overpaid.
+pub data Figures is Json { pension: Amount, survivor: Amount, lump_sum: Amount, owed: Money }
+
+// What one step adds to each figure, which may be negative.
+pub data Change is Json { pension: Money, survivor: Money, lump_sum: Money, owed: Money }
+
+// `from` and `to` both count.
+pub data Correction is Json {
+  from: Date,
+  to: Date,
+  old_hours: WeeklyHours,
+  hours: WeeklyHours,
+  change: Change,
+}
+
+// `rebuilt` and `accounts` are those of the corrected case. Returns none without an old service.
+pub fn compare(
+  plan: Plan,
+  record: Record,
+  as_of: Date,
+  rebuilt: Pension,
+  accounts: Arrears,
+) -> Comparison? {
+  old_service = try record.old_service
+  old_spells = service.checked_spells(plan.slices, Record {
+    ..record,
+    service: old_service,
+  }) catch reason {
+    fail Refusal.old_service(none, :refused(reason))
+  }
+
+  spells = service.checked_spells(plan.slices, record)
+  found = mistakes.find(old_spells, spells)
+
+  corrected = figures_of(rebuilt, accounts)
+  is_reopened =
+    rebuilt.choices.lump_sum_outcome is :reopened or rebuilt.choices.survivor_outcome is :reopened
+
+  // The figures with no mistakes put right, then with one, and so on.
+  var stages = List<Figures>()
+  for done in 0..found.size + 1 {
+    stages.push(
+      if done == found.size and not is_reopened {
+        corrected  // Nothing is left to change, so this stage is the corrected case itself.
+      } else if done == 0 {
+        work_step(plan, record, as_of, old_spells, correction: none)
+      } else {
+        latest = found[done - 1]
+        so_far = mistakes.put_right_through(latest.to, old_spells, spells)
+        work_step(plan, record, as_of, so_far, correction: latest.from)
+      }
+    )
+  }
+
+  var corrections = List<Correction>()
+  for at, mistake in found {
+    Mistake { from, to, old_hours, hours } = mistake
+    change = change_between(stages[at], stages[at + 1])
+    corrections.push(Correction { from, to, old_hours, hours, change })
+  }
+
+  Comparison {
+    old: stages[0],
+    corrections,
+    new_choices: if is_reopened { change_between(stages[found.size], corrected) } else { none },
+  }
+}
+
+// Works the case on these spells and the original choices. A refusal names `correction`.
+fn work_step(
+  plan: Plan,
+  record: Record,
+  as_of: Date,
+  take spells: List<Spell>,
+  correction: Date?,
+) -> Figures {
+  step = Record { ..record, service: spells, old_service: none, requested_changes: Changes {} }
+  {
+    rebuilt = pension.rebuild(plan, step, as_of)
+    figures_of(rebuilt, arrears.work_out(plan, rebuilt, record.payments, as_of))
+  } catch e {
+    cause: Cause = match e {
+      Refusal(reason) => :refused(reason)
+      TooLarge(_) => :too_large
+    }
+
+    fail Refusal.old_service(correction, cause)
+  }
+}
+
+fn figures_of(rebuilt: Pension, accounts: Arrears) -> Figures {
+  Figures {
+    pension: rebuilt.now.pension,
+    survivor: rebuilt.now.survivor,
+    lump_sum: rebuilt.lump_sum,
+    owed: accounts.owed,
+  }
+}
+
+// Both have the same payments taken off what's owed, so that difference can't overflow either.
+fn change_between(before: Figures, after: Figures) -> Change {
+  Change {
+    pension: after.pension - before.pension,
+    survivor: after.survivor - before.survivor,
+    lump_sum: after.lump_sum - before.lump_sum,
+    owed: after.owed - before.owed,
+  }
+}
