@@ -64,7 +64,7 @@ pub fn compare(
       if done == found.size and not is_reopened {
         corrected  // Nothing is left to change, so this stage is the corrected case itself.
       } else if done == 0 {
-        work_step(plan, record, as_of, old_spells, correction: none)
+        work_step(plan, record, as_of, copy old_spells, correction: none)
       } else {
         latest = found[done - 1]
         so_far = mistakes.put_right_through(latest.to, old_spells, spells)

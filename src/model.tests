@@ -1,10 +1,11 @@
 // A slow, plain version of the calculation, written from README.md and NOTES.md. It goes a day at
 // a time, in hundredths and millionths, and calls none of the library's functions.
 import time { Date }
+import ./mistakes { Mistake }
 import ./money { Money }
 import ./plan { Plan, Slice }
 import ./random_cases { Case, later }
-import ./record { LumpSum, Payment }
+import ./record { Changes, LumpSum, Payment, Spell, WeeklyHours }
 
 pub data Figures {
   days: List<Int>,
@@ -156,6 +157,45 @@ pub fn figures(given: Case) -> Figures? {
     interest,
     owed: due - paid + interest,
   }
+}
+
+pub fn hours_on(spells: [Spell], date: Date) -> WeeklyHours {
+  spells.first_where(spell => spell.from <= date <= spell.to)?.hours else 0
+}
+
+// Every day on which a random case can have service.
+pub fn working_days(given: Case) -> List<Date> {
+  given.plan.slices[0].from.through(given.record.pension_start)
+}
+
+pub fn mistakes_in(given: Case) -> List<Mistake> {
+  old_service = given.record.old_service else panic("the case has an old service")
+  days = working_days(given)
+    .map(date => (date, hours_on(old_service, date), hours_on(given.record.service, date)))
+
+  var found = List<Mistake>()
+  for run in days.chunks_by(((_, old_hours, hours)) => (old_hours, hours)) {
+    (from, old_hours, hours) = run[0]
+    if old_hours != hours {
+      found.push(Mistake { from, to: run[run.size - 1].0, old_hours, hours })
+    }
+  }
+
+  found
+}
+
+// The case on its original choices and its old service, with only these mistakes put right. Each
+// day is a spell of its own.
+pub fn with_put_right(take given: Case, done: [Mistake]) -> Case {
+  old_service = given.record.old_service else panic("the case has an old service")
+  given.record.service = working_days(given).filter_map(date => {
+    hours = done.first_where(mistake => mistake.from <= date <= mistake.to)?.hours
+      else hours_on(old_service, date)
+    if hours == 0 { none } else { Spell { from: date, to: date, hours } }
+  })
+
+  given.record.requested_changes = Changes {}
+  given
 }
 
 fn reduction(slice: Slice, months_early: Int) -> Int {

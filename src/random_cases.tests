@@ -8,7 +8,7 @@ import ./plan {
   CashFactor, EarlyReduction, Factor, Increases, InterestRate, MayReopen, Plan, Slice,
   SurvivorOption, YearlyPercent,
 }
-import ./record { Changes, Choices, Hours, LumpSum, Payment, Record, Spell }
+import ./record { Changes, Choices, Hours, LumpSum, Payment, Record, Spell, WeeklyHours }
 import ./samples { day }
 
 pub data Case { plan: Plan, record: Record, as_of: Date }
@@ -58,6 +58,41 @@ pub fn random_case(seed: u64) -> Case {
   }
 
   Case { plan, record, as_of }
+}
+
+// The same case, with an old service. That's cut at other days as well, and has few different
+// hours, so mistakes often touch, span several spells or are a day apart.
+pub fn random_case_with_old_service(seed: u64) -> Case {
+  var given = random_case(seed), rng = random.new(~seed)
+  record = given.record
+  var cuts =
+    record.service.map(spell => spell.from) + record.service.map(spell => later(spell.to, 1))
+  for _ in 0..rng.below(4) {
+    cut = later(day("2010-01-01"), rng.below(2190))
+    cuts.append([cut, later(cut, 1)])
+  }
+
+  cuts.sort()
+  cuts.dedup()
+
+  wrong_hours: List<WeeklyHours> = [0, 1, record.full_time_hours]
+  wrong_in_four = rng.below(5)
+  var old_service = List<Spell>()
+  for at in 1..cuts.size {
+    hours = if rng.below(4) < wrong_in_four {
+      wrong_hours[rng.below(wrong_hours.size)]
+    } else {
+      model.hours_on(record.service, cuts[at - 1])
+    }
+
+    if hours > 0 {
+      old_service.push(Spell { from: cuts[at - 1], to: later(cuts[at], -1), hours })
+    }
+  }
+
+  rng.shuffle(edit old_service)
+  given.record.old_service = old_service
+  given
 }
 
 fn random_plan(edit rng: Rng) -> Plan {
