@@ -5,14 +5,16 @@
 // could differ from what's paid.
 import ./arrears { Arrears }
 import ./choices { Outcome }
+import ./comparison { Change, Comparison }
 import ./increases { Increase }
 import ./money { Amount }
 import ./number_words
 import ./pension { SlicePension }
 import ./recalculation { Recalculation }
+import ./record { WeeklyHours }
 import ./speech
 
-pub type Topic = summary | arrears | lump_sum | survivor | slices | slice | years
+pub type Topic = summary | comparison | arrears | lump_sum | survivor | slices | slice | years
 
 // A reader can pause between passages, or let the listener choose among them by topic.
 pub data Passage { topic: Topic, sentences: List<Text> }
@@ -21,13 +23,14 @@ pub fn explain(found: Recalculation) -> List<Passage> {
   // The retiree hears slices called parts, and hears nothing of those without service.
   parts = found.pension.slices.filter(part => not part.earning.service.is_empty())
 
-  var passages: List<Passage> = [
-    summary(found),
+  var passages: List<Passage> = [summary(found)]
+  if found.comparison is some(compared) { passages.push(about_comparison(found, compared)) }
+  passages.append([
     about_arrears(found),
     about_lump_sum(found),
     about_survivor(found),
     about_parts(found, parts.size),
-  ]
+  ])
   for index, part in parts { passages.push(about_part(found, part, index + 1)) }
   if not found.arrears.years.is_empty() { passages.push(about_years(found)) }
   passages
@@ -59,6 +62,68 @@ pub fn summary(found: Recalculation) -> Passage {
   said.push("Your corrected pension is {say(found, found.pension.now.pension)} a year.")
   said.push("That is {say(found, found.monthly)} a month.")
   Passage { topic: :summary, sentences: said }
+}
+
+fn about_comparison(found: Recalculation, compared: Comparison) -> Passage {
+  owed = compared.old.owed
+  var said: List<Text> = [
+    "Here is what has changed.",
+    "On your old record, your pension would now be {say(found, compared.old.pension)} a year.",
+  ]
+  if owed > 0 {
+    said.push("On that record, you would be owed {say(found, owed)}.")
+  } else if owed < 0 {
+    said.push("On that record, you would have been overpaid by {say(found, -owed)}.")
+  } else {
+    said.push("On that record, nothing would be owed either way.")
+  }
+
+  for correction in compared.corrections {
+    from = speech.date(correction.from)
+    if correction.from == correction.to {
+      said.push("Your record was wrong on {from}.")
+    } else {
+      said.push("Your record was wrong from {from} to {speech.date(correction.to)}.")
+    }
+
+    said.push("It showed {work_at(found, correction.old_hours)}.")
+    said.push("It should have shown {work_at(found, correction.hours)}.")
+    said.append(about_change(found, "Putting that right", correction.change))
+  }
+
+  if compared.corrections.is_empty() { said.push("Your service was recorded correctly.") }
+  if compared.new_choices is some(change) {
+    said.append(about_change(found, "Choosing again", change))
+  }
+
+  Passage { topic: :comparison, sentences: said }
+}
+
+fn work_at(found: Recalculation, hours: WeeklyHours) -> Text {
+  if hours == 0 { return "no work" }
+  if hours == found.full_time_hours { "full time" } else { "{speech.hours(hours)} a week" }
+}
+
+fn about_change(found: Recalculation, step: Str, change: Change) -> List<Text> {
+  var said = List<Text>()
+  if change.pension > 0 {
+    said.push("{step} adds {say(found, change.pension)} a year to your pension.")
+  } else if change.pension < 0 {
+    said.push("{step} takes {say(found, -change.pension)} a year off your pension.")
+  } else {
+    said.push("{step} does not change your pension.")
+  }
+
+  so_far = "So far, with any lump sum and interest, that comes to"
+  if change.owed > 0 {
+    said.push("{so_far} {say(found, change.owed)} in your favor.")
+  } else if change.owed < 0 {
+    said.push("{so_far} {say(found, -change.owed)} in the plan's favor.")
+  } else {
+    said.push("It makes no difference to what is owed.")
+  }
+
+  said
 }
 
 fn about_arrears(found: Recalculation) -> Passage {

@@ -2,7 +2,7 @@ import ./listener { Heard, digits, hear, write_down }
 import ./money { Currency, Money, Percent }
 import ./number_words { Count }
 import ./plan { CashFactor, EarlyReduction, Slice }
-import ./random_cases { Case, random_case }
+import ./random_cases { Case, random_case, random_case_with_old_service }
 import ./record { Choices, Hours, LumpSum, Payment, PaymentKind, Record }
 import ./samples { day, plain_record, plain_slice, plan_of, spell }
 import ./script
@@ -95,6 +95,67 @@ test "a listener who adds up the payments gets the arrears that they're told" (s
   expect due - paid == sum_heard(all, "too little", currency) - sum_heard(all, "too much", currency)
   expect due - paid + sum_heard(all, "had to wait for", currency)
     == sum_heard(all, "owes you", currency) - sum_heard(all, "overpaid by", currency)
+}
+
+fn with_old_service(seed: u64) -> Recalculation? {
+  given = random_case_with_old_service(seed)
+  recalculation.recalculate(given.plan, given.record, given.as_of) catch _ { none }
+}
+
+test "what has changed is heard straight after the summary, and no other passage changes" (
+  seed: u64,
+) {
+  if with_old_service(seed) is none { return }
+  var passages = checked(random_case_with_old_service(seed))
+  expect passages.remove(1).topic == :comparison
+  expect passages == recalculated(seed).map(found => explain(found))
+}
+
+test "a listener who adds the changes to the old record gets the summary's figures" (seed: u64) {
+  found = with_old_service(seed) else return
+  [first, changes, ..] = explain(found) else panic("it has both passages")
+  currency = found.currency
+  expect sum_heard(changes, "would now be", currency)
+      + sum_heard(changes, "a year to your pension", currency)
+      - sum_heard(changes, "a year off your pension", currency)
+    == sum_heard(first, "corrected pension is", currency)
+  expect sum_heard(changes, "you would be owed", currency)
+      - sum_heard(changes, "overpaid by", currency)
+      + sum_heard(changes, "in your favor", currency)
+      - sum_heard(changes, "in the plan's favor", currency)
+    == sum_heard(first, "owes you", currency) - sum_heard(first, "overpaid by", currency)
+}
+
+// The owner worded the sentence about the plan's favor, which has a word more than the others may.
+test "the sentences on what has changed are as short and plain as the rest" (seed: u64) {
+  found = with_old_service(seed) else return
+  for sentence in explain(found)[1].sentences {
+    wording = hear(sentence, found.currency).wording
+    expect wording.words().count() <= 15 or wording.ends_with("comes to $ in the plan's favor")
+    expect wording.count("$") <= 1
+    expect sentence.bytes.all(byte => byte.is_letter() or " ,.'-".has(byte))
+  }
+}
+
+// A day at one hour earns four pence a year, and the first month's pension is a twelfth of that.
+test "a change of a penny either way, or of nothing, is heard" {
+  other = spell("2010-05-05", "2010-05-05", Hours.units(each(75, 99, 100, 101, 125, 400)))
+  given = Case {
+    plan: plan_of([plain_slice("2000-01-01")]),
+    record: Record {
+      ..plain_record(),
+      service: [spell("2010-05-05", "2010-05-05", 1)],
+      old_service: [other],
+      payments: [Payment { on: day("2020-01-31"), amount: Money.units(each(0, 1, 2)) }],
+    },
+    as_of: day("2020-01-31"),
+  }
+
+  _ = checked(given)
+  _ = checked(Case {
+    ..given,
+    record: Record { ..given.record, service: [other], old_service: given.record.service },
+  })
 }
 
 test "any sum of money is heard as it is" (hundredths: Count, currency: Currency) {

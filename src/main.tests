@@ -291,6 +291,30 @@ test "one correction may cross three slices, and the JSON gains only its compari
   })
 }
 
+const from_fifteen_hours_heard = """
+  Here is what has changed.
+  On your old record, your pension would now be ten thousand three hundred and sixty-six pounds and forty pence a year.
+  On that record, nothing would be owed either way.
+  Your record was wrong from the first of September nineteen ninety-five to the thirty-first of August two thousand and six.
+  It showed fifteen hours a week.
+  It should have shown twenty-two point five hours a week.
+  Putting that right adds eight hundred and eighty-seven pounds and sixty pence a year to your pension.
+  So far, with any lump sum and interest, that comes to seven thousand eight hundred and eighty-six pounds and seventeen pence in your favor.
+  """
+
+fn second_passage(changes: [Edit]) -> Text {
+  run_changed(today, changes).stdout.split_text("\n\n").list()[1]
+}
+
+test "with the old service, the example's explanation gains a second passage" with scenarios {
+  with_tool(() => {
+    (summary, _) = example_explanation.cut_text("\n\n")
+    stdout = example_explanation.replace(summary, "{summary}\n\n{from_fifteen_hours_heard}")
+    expect run_changed(today, [at_fifteen_hours]) == CommandResult { stdout }
+    expect run_changed(today, [at_fifteen_hours], "summary").stdout == "{summary}\n"
+  })
+}
+
 test "the old spells may be cut anywhere, and listed newest first" with scenarios {
   with_tool(() => {
     recut = first_recorded([
@@ -329,6 +353,30 @@ test "corrections are made oldest first, and each may go either way" with scenar
         ),
       ],
     }
+  })
+}
+
+test "a day that wasn't worked is heard as a loss" with scenarios {
+  with_tool(() => {
+    expect second_passage([with_four_mistakes]).lines()[3..8].join("\n") == """
+      Your record was wrong on the fourth of September nineteen eighty-eight.
+      It showed full time.
+      It should have shown no work.
+      Putting that right takes eighty-nine pence a year off your pension.
+      So far, with any lump sum and interest, that comes to seven pounds and thirty-one pence in the plan's favor.
+      """
+  })
+}
+
+test "new choices are heard last, and a denied request isn't heard as one" with scenarios {
+  with_tool(() => {
+    expect second_passage([at_fifteen_hours, asking_for(`{"percent": 25}`)]) == """
+      {from_fifteen_hours_heard}
+      Choosing again takes seven hundred and three pounds and thirty-seven pence a year off your pension.
+      So far, with any lump sum and interest, that comes to seven thousand nine hundred and sixty-nine pounds and eighteen pence in your favor.
+      """
+    expect second_passage([at_fifteen_hours, asking_for(`{"percent": 30}`)])
+      == from_fifteen_hours_heard
   })
 }
 
@@ -373,6 +421,9 @@ test "an old service that was right has no corrections" with scenarios {
       old: Figures { pension: 11_254, survivor: 7033.77, lump_sum: 37_897.1, owed: 7886.17 },
       corrections: [],
     }
+
+    expect second_passage([first_recorded(example_spells(22.5))]).lines()[3..]
+      == ["Your service was recorded correctly."]
   })
 }
 
@@ -384,6 +435,10 @@ test "if no service was recorded, each spell is a correction" with scenarios {
       == example_spells(22.5)
     expect found.corrections.map(made => made.change.pension) == [2263.78, 2662.8, 6327.42]
     expect found.corrections.map(made => made.change.owed) == [16_978.5, 20_721.68, 50_047.26]
+    expect second_passage([first_recorded([])]).lines()[1..3].join("\n") == """
+      On your old record, your pension would now be zero pounds a year.
+      On that record, you would have been overpaid by seventy-nine thousand eight hundred and sixty-one pounds and twenty-seven pence.
+      """
   })
 }
 

@@ -3,13 +3,14 @@
 //
 // What the retiree chose, asked for and was paid is taken from the case itself, so the explanation
 // can't agree with this by sharing a slip in the Recalculation.
+import ./comparison { Change, Comparison }
 import ./increases { Increase }
 import ./listener { digits }
 import ./model
 import ./pension { SlicePension }
 import ./random_cases { Case }
 import ./recalculation { Recalculation }
-import ./record { LumpSum }
+import ./record { LumpSum, WeeklyHours }
 
 type Line = Text?
 
@@ -23,6 +24,7 @@ pub fn passages(given: Case, found: Recalculation) -> List<List<Text>> {
     survivor(given, found),
     overview(given, parts.size),
   ]
+  if found.comparison is some(compared) { script.insert(1, what_changed(given, compared)) }
   for index, part in parts { script.push(one_part(given, part, index + 1)) }
   if not found.arrears.years.is_empty() { script.push(years(found)) }
   script.map(lines => lines.filter_map(line => line))
@@ -45,6 +47,51 @@ fn summary(given: Case, found: Recalculation) -> List<Line> {
     when(owed == 0, "Nothing is owed either way."),
     "Your corrected pension is ${found.pension.now.pension} a year.",
     "That is ${found.monthly} a month.",
+  ]
+}
+
+fn what_changed(given: Case, compared: Comparison) -> List<Line> {
+  owed = compared.old.owed
+  var lines: List<Line> = [
+    "Here is what has changed.",
+    "On your old record, your pension would now be ${compared.old.pension} a year.",
+    when(owed > 0, "On that record, you would be owed ${owed}."),
+    when(owed < 0, "On that record, you would have been overpaid by ${-owed}."),
+    when(owed == 0, "On that record, nothing would be owed either way."),
+  ]
+  wrong = model.mistakes_in(given)
+  for at, mistake in wrong {
+    lines.append([
+      when(mistake.from < mistake.to, "Your record was wrong from {mistake.from} to {mistake.to}."),
+      when(mistake.from == mistake.to, "Your record was wrong on {mistake.from}."),
+      "It showed {work(given, mistake.old_hours)}.",
+      "It should have shown {work(given, mistake.hours)}.",
+    ])
+    lines.append(worth("Putting that right", compared.corrections[at].change))
+  }
+
+  lines.push(when(wrong.is_empty(), "Your service was recorded correctly."))
+  if compared.new_choices is some(change) { lines.append(worth("Choosing again", change)) }
+  lines
+}
+
+fn work(given: Case, hours: WeeklyHours) -> Text {
+  if 0 < hours < given.record.full_time_hours { return "{counted(hours, "hour")} a week" }
+  if hours > 0 { "full time" } else { "no work" }
+}
+
+fn worth(step: Str, change: Change) -> List<Line> {
+  Change { pension, owed, .. } = change
+  [
+    when(pension > 0, "{step} adds ${pension} a year to your pension."),
+    when(pension < 0, "{step} takes ${-pension} a year off your pension."),
+    when(pension == 0, "{step} does not change your pension."),
+    when(owed > 0, "So far, with any lump sum and interest, that comes to ${owed} in your favor."),
+    when(
+      owed < 0,
+      "So far, with any lump sum and interest, that comes to ${-owed} in the plan's favor.",
+    ),
+    when(owed == 0, "It makes no difference to what is owed."),
   ]
 }
 
