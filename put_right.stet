@@ -23,6 +23,9 @@ pub fn recalculate(plan: Plan, record: Record, as_of: Date) -> Recalculation
   claim if succeeds {
     pension.keeps_the_rules(result.pension, plan, record, as_of)
       and arrears.keeps_the_rules(result.arrears, plan, result.pension, record.payments, as_of)
+      and comparison.keeps_the_rules(
+        result.comparison, plan, record, result.pension, result.arrears,
+      )
   }
 
   recalculation.recalculate(plan, record, as_of)

@@ -34,6 +34,57 @@ pub data Correction is Json {
   change: Change,
 }
 
+// Whether there's a comparison just when there's an old service, with the right steps, and they
+// lead to the corrected figures.
+pub spec fn keeps_the_rules(
+  comparison: Comparison?,
+  plan: Plan,
+  record: Record,
+  rebuilt: Pension,
+  accounts: Arrears,
+) -> Bool {
+  compared = comparison else return record.old_service is none
+  settled = rebuilt.choices
+  record.old_service is some(old_service)
+    and service.has_each_day_once(old_service, plan.slices)
+    and old_service.all(spell => service.is_possible(spell, record))
+    and mistakes.are_the_mistakes(
+      compared.corrections.map(correction => mistake_of(correction)),
+      old_service,
+      record.service,
+    )
+    and (compared.new_choices is none)
+      == (settled.lump_sum_outcome != :reopened and settled.survivor_outcome != :reopened)
+    and adds_up(compared, rebuilt, accounts)
+}
+
+spec fn mistake_of(correction: Correction) -> Mistake {
+  Correction { from, to, old_hours, hours, .. } = correction
+  Mistake { from, to, old_hours, hours }
+}
+
+spec fn adds_up(compared: Comparison, rebuilt: Pension, accounts: Arrears) -> Bool {
+  corrected = Figures {
+    pension: rebuilt.now.pension,
+    survivor: rebuilt.now.survivor,
+    lump_sum: rebuilt.lump_sum,
+    owed: accounts.owed,
+  }
+
+  changes = compared.corrections.map(correction => correction.change)
+  match compared.new_choices {
+    some(last) => leads_to(compared.old, changes + [last], corrected)
+    none => leads_to(compared.old, changes, corrected)
+  }
+}
+
+spec fn leads_to(first: Figures, changes: [Change], last: Figures) -> Bool {
+  last.pension.units == first.pension.units + changes.sum(change => change.pension.units)
+    and last.survivor.units == first.survivor.units + changes.sum(change => change.survivor.units)
+    and last.lump_sum.units == first.lump_sum.units + changes.sum(change => change.lump_sum.units)
+    and last.owed.units == first.owed.units + changes.sum(change => change.owed.units)
+}
+
 // `rebuilt` and `accounts` are those of the corrected case. Returns none without an old service.
 pub fn compare(
   plan: Plan,
@@ -42,6 +93,8 @@ pub fn compare(
   rebuilt: Pension,
   accounts: Arrears,
 ) -> Comparison? {
+  claim if succeeds { keeps_the_rules(result, plan, record, rebuilt, accounts) }
+
   old_service = try record.old_service
   old_spells = service.checked_spells(plan.slices, Record {
     ..record,
@@ -52,6 +105,15 @@ pub fn compare(
 
   spells = service.checked_spells(plan.slices, record)
   found = mistakes.find(old_spells, spells)
+  prove every day: Int {
+    mistakes.recorded(old_spells, day) == mistakes.recorded(old_service, day)
+  }
+
+  prove every day: Int {
+    mistakes.recorded(spells, day) == mistakes.recorded(record.service, day)
+  }
+
+  prove mistakes.are_the_mistakes(found, old_service, record.service)
 
   corrected = figures_of(rebuilt, accounts)
   is_reopened =
@@ -60,6 +122,9 @@ pub fn compare(
   // The figures with no mistakes put right, then with one, and so on.
   var stages = List<Figures>()
   for done in 0..found.size + 1 {
+    invariant stages.size == done
+    invariant if done > found.size and not is_reopened { stages[found.size] == corrected }
+
     stages.push(
       if done == found.size and not is_reopened {
         corrected  // Nothing is left to change, so this stage is the corrected case itself.
@@ -75,6 +140,9 @@ pub fn compare(
 
   var corrections = List<Correction>()
   for at, mistake in found {
+    invariant corrections.map(correction => mistake_of(correction)) == found[..at]
+    invariant leads_to(stages[0], corrections.map(correction => correction.change), stages[at])
+
     Mistake { from, to, old_hours, hours } = mistake
     change = change_between(stages[at], stages[at + 1])
     corrections.push(Correction { from, to, old_hours, hours, change })

@@ -30,6 +30,10 @@ pub fn recalculate(plan: Plan, record: Record, as_of: Date) -> Recalculation {
   }
 
   claim if succeeds {
+    comparison.keeps_the_rules(result.comparison, plan, record, result.pension, result.arrears)
+  }
+
+  claim if succeeds {
     result.monthly.units == money.nearest(result.pension.now.pension.units, 12)
   }
 
@@ -88,5 +92,15 @@ pub fn recalculate(plan: Plan, record: Record, as_of: Date) -> Recalculation {
     comparison: comparison.compare(plan, record, as_of, rebuilt, accounts),
     arrears: accounts,
     pension: rebuilt,
+  }
+}
+
+// Giving the old service changes no corrected figure.
+pub proof fn old_service_is_ignored(plan: Plan, record: Record, without: Record, as_of: Date) {
+  require without == Record { ..record, old_service: none }
+  claim if recalculate(plan, record, as_of) succeeds
+      and recalculate(plan, without, as_of) succeeds {
+    recalculate(plan, without, as_of)
+      == Recalculation { ..recalculate(plan, record, as_of), comparison: none }
   }
 }

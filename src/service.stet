@@ -30,7 +30,7 @@ pub spec fn is_in_slice(slices: [Slice], index: Int, day: Int) -> Bool {
     and (index + 1 == slices.size or day < slices[index + 1].from.day_number())
 }
 
-spec fn are_apart(spells: [Spell]) -> Bool {
+pub spec fn are_apart(spells: [Spell]) -> Bool {
   every later in 0..spells.size, earlier in 0..later {
     spells[earlier].to.day_number() < spells[later].from.day_number()
   }
