@@ -34,3 +34,10 @@ awk 'BEGIN {
 grep -qxF 'That is one thousand pounds a month.' out
 grep -qxF 'So you were paid seventy-two thousand pounds too little.' out
 grep -qxF 'Here is part forty.' out
+
+# The same case, as if it had first been recorded without its first spell or its last.
+sed -e 's/.*"service": \[{[^}]*},//' -e 's/,{[^}]*}\], "original_choices".*//' record.json > spells
+{ printf '{"old_service": ['; cat spells; printf '],'; cut -c2- record.json; } > compared.json
+"$PROGRAM" plan.json compared.json --as-of 9999-12-31 > out
+grep -qxF 'That is one thousand pounds a month.' out
+[ "$(grep -cxF 'Putting that right adds twenty-five pence a year to your pension.' out)" = 2 ]

@@ -36,11 +36,17 @@ fn main() {
   found = put_right.recalculate(plan, record, retired)
   Console.print("{found.pension.now.pension}")
   Console.print(put_right.text(put_right.explain(found)))
+
+  // None of that service was recorded at first.
+  compared = put_right.recalculate(plan, Record { ..record, old_service: [] }, retired).comparison
+    else panic("an empty list is an old service")
+  Console.print("{compared.old.pension} + {compared.corrections[0].change.pension}")
 }
 END
 
 stet run src/main.stet > out
 grep -qxF '12000.00' out
+grep -qxF '0.00 + 12000.00' out
 grep -qxF 'Your corrected pension is twelve thousand euros a year.' out
 
 # Whatever the command can do, a caller can too. So its own source has to work here.
