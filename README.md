@@ -3,7 +3,8 @@
 A library that recalculates a pension after its service record is corrected. From the plan's tables,
 the corrected service and the payments received, it rebuilds each slice, the lump sum and the
 survivor's share. It returns the new pension and the arrears with interest, and explains them in
-short sentences for reading aloud. A small command drives it.
+short sentences for reading aloud. Given the old service too, it says what was wrong and what each
+correction is worth. A small command drives it.
 
 ## Running it
 Build it with `stet build`, and then:
@@ -59,6 +60,7 @@ to two places, and percents and factors have up to four. An unknown name is an e
 | `born`, `pension_start` | Dates |
 | `final_pay`, `full_time_hours` | Yearly pay at the full-time rate, and the weekly hours that are full time |
 | `service` | The corrected spells, with their weekly `hours`. `from` and `to` both count |
+| `old_service` | Optional. The spells as they were first recorded, in the same form, or `[]` if none was |
 | `original_choices` | A `survivor` option's name, and a `lump_sum`: `"no_cash"`, `{"cash": 20000}`, or `{"percent": 20}` of the pension given up |
 | `requested_changes` | Either choice that the retiree would like to make again, if any |
 | `payments` | All that was received. Mark a lump sum with `"kind": "lump_sum"` |
@@ -91,6 +93,57 @@ in the form of the request.
 
 [NOTES.md](NOTES.md) has the finer rules, and what was decided where the specification is silent.
 
+## What was wrong, and what it's worth
+Say that the example's part-time years were first recorded at 15 hours. Add this to its record:
+
+```json
+"old_service": [
+  {"from": "1988-09-05", "to": "1995-08-31", "hours": 37.5},
+  {"from": "1995-09-01", "to": "2006-08-31", "hours": 15},
+  {"from": "2006-09-01", "to": "2022-06-30", "hours": 37.5}
+],
+```
+
+The explanation then has this passage, whose topic is `comparison`, straight after the summary:
+
+    Here is what has changed.
+    On your old record, your pension would now be ten thousand three hundred and sixty-six pounds and forty pence a year.
+    On that record, nothing would be owed either way.
+    Your record was wrong from the first of September nineteen ninety-five to the thirty-first of August two thousand and six.
+    It showed fifteen hours a week.
+    It should have shown twenty-two point five hours a week.
+    Putting that right adds eight hundred and eighty-seven pounds and sixty pence a year to your pension.
+    So far, with any lump sum and interest, that comes to seven thousand eight hundred and eighty-six pounds and seventeen pence in your favor.
+
+The JSON, and a caller's result, have the same in `comparison`:
+
+```json
+"comparison": {
+  "old": {"pension": 10366.40, "survivor": 6479.01, "lump_sum": 34794.49, "owed": 0.00},
+  "corrections": [{
+    "from": "1995-09-01", "to": "2006-08-31", "old_hours": 15.00, "hours": 22.50,
+    "change": {"pension": 887.60, "survivor": 554.76, "lump_sum": 3102.61, "owed": 7886.17}
+  }]
+}
+```
+
+A correction is a longest run of days with the same old hours and the same, different, corrected
+hours. A day without service has zero hours, and a slice's boundary doesn't split a correction.
+1. `old` is the case on the old service and the original choices, with the same payments and date.
+2. The corrections are put right one at a time, oldest first, keeping the earlier ones. Each is worth
+   the `change` that its step makes, which may be negative.
+3. If either choice is reopened, the new choices are one last step, whose change is in `new_choices`.
+
+**The order of the steps affects each one's worth,** though not their total. For instance, interest
+runs only while the retiree is short, so a correction that just uses up an overpayment earns none.
+
+The old spells are checked as the corrected ones are. If they fail, or a step can't be worked out,
+the case is refused. The message has the usual reason, the words "old service", and the correction's
+first day if its step failed. A caller gets those in `Refusal.old_service`.
+
+Each step works the whole case again. On the example, 574 corrections take under a tenth of a second,
+and a different mistake on every day of 42 years takes about 17 seconds.
+
 ## What's proved, and what's tested
 These are proved of the figures that `recalculate` returns, to the penny, for every case that it
 accepts:
@@ -121,10 +174,18 @@ accepts:
   that's never negative. Each payment is counted in the lump sum's account or in its own year's.
 - **Payments.** None is listed twice, or dated after the calculation or more than 31 days before the
   start. No monthly one is in the seven days before a pay day that's still to come.
+- **Corrections.** Each day whose hours were wrong is in exactly one, at its old and corrected hours,
+  and no other day is in any, however the spells are cut or ordered. Each is a longest run, and
+  they're listed oldest first. The old spells meet the same rules as the corrected ones.
+- **The changes add up.** The old record's four figures, plus all the changes, are exactly the
+  corrected figures. New choices are a step just when a choice is reopened.
+- **The old service changes nothing else.** If a case is accepted both with it and without it, the
+  two results differ only in `comparison`.
 
 Some helpers have proofs of their own:
 - The check on the payments refuses only what's listed above, in whatever order they come.
 - When the choices are settled, asking for the most that was given gets it, unless that's refused.
+- Service that's put right through a day has the corrected hours until then, and the old ones after.
 - The interest is zero if the payments never fell behind.
 - The list of words for a whole number adds back up to that number.
 
@@ -134,6 +195,9 @@ say that a case is accepted, or that no call panics.
 The rest is only tested:
 - **That valid cases are accepted.** Random cases are compared with a day-by-day model, and others
   were worked by hand.
+- **The old record's figures, and each step's worth.** The proof covers only their sum. The model
+  works each step afresh, and it also says which step a refusal has to name. That a case's own
+  refusal comes before one about its old service is tested by examples.
 - **How two whole cases compare.** A request above the limit leaves every figure as it is without
   one, a case that asks for the most is accepted, and the order of the payments changes no figure.
 - **The reason for a refusal.** A cash factor, a year's increase, a survivor option, the last
@@ -143,8 +207,10 @@ The rest is only tested:
   doubtful payment's refusal names are tested by examples.
 - **The whole explanation.** A separate listener turns its words back into digits, in the plan's
   currency. What it hears is compared with a script of every sentence that should be said, in order.
-  It also adds up each part and the arrears from the words alone. Service is told oldest first.
-- **The command,** with its exit codes, and a case with 6,000 years of payments.
+  It also adds up each part, the arrears and the changes from the words alone. Service is told
+  oldest first.
+- **The command,** with its exit codes, a case with 6,000 years of payments, and one with 3,522
+  corrections.
 - **Use from another project,** which adds the library, and runs the command's own source.
 
 The rules on a file's contents, such as the order of the slices, are checked as it's read. In a plan
