@@ -1,7 +1,12 @@
 # Notes
 
 ## Open questions
-None.
+- **Should payments of arrears be the comparison's last step?** The old figures and each
+  correction's worth leave them out, as the ticket on arrears asks. Alone, that would break rule 10:
+  once the example's 7,886.17 is paid, its changes would come to 7,886.17, though nothing is owed.
+  So the payments are a step of their own, `arrears_payments`, with two sentences that the ticket
+  doesn't give. The other way to keep rule 10 is to count them in every step, but then the retiree
+  hears that they were overpaid on the old record.
 
 ## Rules that must always hold
 1. Each day that I worked counts in exactly one slice of my pension, and no other day counts.
@@ -19,6 +24,8 @@ None.
 11. Each day whose hours were wrong is in exactly one correction, and no other day is in any, however
     the spells are cut or ordered.
 12. Giving my old record never changes my corrected figures.
+13. Marking a payment as arrears, in place of a lump sum, never changes my pension or what I'm owed.
+14. Each payment is in exactly one account: its year's, the lump sum's or the arrears'.
 
 ## Other rules
 - If the corrected pension is smaller, the overpayment is reported and bears no interest. Nothing
@@ -52,8 +59,9 @@ None.
   its payment is in the seven days before July 2, so the case is refused until then.
 - A day's interest is 1/365 of the yearly rate, even in a leap year. The day of the calculation
   earns none.
-- The lump sum and the pension share one balance, so too much of one offsets too little of the
-  other. Interest that was earned during a shortfall is set against any later overpayment.
+- The lump sum, the pension and any payments of arrears share one balance, so too much of one offsets
+  too little of another. Interest that was earned during a shortfall is set against any later
+  overpayment.
 - A table needs only the rows that the case uses. A slice without service needs none, and isn't
   mentioned in the explanation, which calls the other slices parts and numbers them from one.
 - A lump sum of zero cash or zero percent is the same choice as `"no_cash"`, and is reported as that.
@@ -72,8 +80,12 @@ None.
 - Each step from the old record to the corrected one is a whole case on the original choices. So it
   may need a row that the corrected case doesn't, such as the original survivor option, and the
   original cash has to be affordable at every step, even if the lump sum is reopened.
+- The old figures, the corrections and the new choices are all worked without the payments of
+  arrears. So they may need an interest rate for a day that those payments covered. If the step for
+  the new choices or for the arrears fails, the refusal names the old service, and no correction.
 - A case's own refusal comes before any about the old service, and then the earliest step that fails
   is the one that's named. An old spell that ends before it begins, or has no hours, is a bad file,
   as a corrected one is.
 - A correction that's worth nothing is still listed and explained, and so are new choices that
   change no figure. A request that's denied, or above the limit, isn't a new choice.
+- Payments of arrears that come to zero aren't a step, and aren't mentioned in the explanation.
