@@ -15,6 +15,8 @@ pub data Arrears is Json {
   // The installments and pension payments of each calendar year that has any, oldest first.
   years: List<YearAccount>,
   lump_sum: Account,
+  // The payments that are marked as arrears, which are in neither of those accounts.
+  arrears_paid: Amount = 0,
   total: Account,
   // What was due less what was paid. It's negative if too much was paid.
   shortfall: Money,
@@ -58,6 +60,8 @@ spec fn is_itemized(arrears: Arrears, payments: [Payment]) -> Bool {
   are_yearly_totals(arrears.years, arrears.installments, monthly_payments)
     and arrears.lump_sum.paid.units
       == payments.filter(payment => payment.kind == :lump_sum).sum(payment => payment.amount.units)
+    and arrears.arrears_paid.units
+      == payments.filter(payment => payment.kind == :arrears).sum(payment => payment.amount.units)
 }
 
 spec fn are_yearly_totals(years: [YearAccount], due: [Entry], paid: [Entry]) -> Bool {
@@ -76,7 +80,7 @@ spec fn total_in(year: Int, entries: [Entry]) -> Int {
   entries.sum(entry => if entry.on.year == year { entry.amount.units } else { 0 })
 }
 
-// Whether the interest is on the lump sum and the installments, less the payments of either kind.
+// Whether the interest is on the lump sum and the installments, less the payments of every kind.
 spec fn has_interest_on_shortfall(
   arrears: Arrears,
   pension: Pension,
@@ -146,6 +150,7 @@ pub fn work_out(plan: Plan, pension: Pension, payments: [Payment], as_of: Date) 
     years: by_year(installments, paid_as(:pension, payments)),
     installments,
     lump_sum: Account { due: pension.lump_sum, paid: sum_of(paid_as(:lump_sum, payments)) },
+    arrears_paid: sum_of(paid_as(:arrears, payments)),
     total,
     shortfall: total.due - total.paid,
     interest: accrued,

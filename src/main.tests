@@ -1,6 +1,8 @@
 // These tests run the real main on a simulated machine.
 import server/scenarios { CommandResult, read_file, run_command, start_command, write_file }
-import ../put_right { Change, Comparison, Correction, Figures, Hours, Money, Spell, WeeklyHours }
+import ../put_right {
+  Arrears, Change, Comparison, Correction, Figures, Hours, Money, Spell, WeeklyHours,
+}
 import ./random_cases { later }
 import ./samples { day, spell }
 
@@ -486,6 +488,77 @@ test "574 weeks that were wrong in turn are 574 corrections" with scenarios {
     expect (found.old.pension, found.old.owed, found.corrections.size) == (10_425.59, 525.83, 574)
     expect found.corrections[1]
       == correction("1995-09-08", "1995-09-14", 16, 22.5, change(1.08, 0.67, 3.24, 9.21))
+  })
+}
+
+// The change to the example's record that adds this payment of arrears.
+fn arrears_on(on: Str, amount: Money) -> Edit {
+  (
+    `"payments": [`,
+    "\"payments\": [\{\"on\": \"{on}\", \"amount\": {amount}, \"kind\": \"arrears\"},",
+  )
+}
+
+test "paying the arrears squares the case, and is in no other account" with scenarios {
+  with_tool(() => {
+    changes = [arrears_on(today, 7886.17)]
+    found = figures(today, changes).arrears
+    expect found is Arrears { shortfall: -978.87, interest: 978.87, owed: 0, .. }
+    expect (found.total.paid, found.lump_sum.paid) == (87_747.44, 34_794.49)
+    expect found.years == figures(today, []).arrears.years
+    expect found.years.last()?.year == 2026
+    expect printed_json(changes).contains(`"arrears_paid":7886.17,`)
+  })
+}
+
+const in_two_parts = [arrears_on("2026-06-15", 3000), arrears_on("2026-10-15", 2000)]
+
+test "each payment of arrears stops the interest on that much" with scenarios {
+  with_tool(() => {
+    found = figures(today, in_two_parts).arrears
+    expect found
+      is Arrears { arrears_paid: 5000, shortfall: 1907.3, interest: 892.18, owed: 2799.48, .. }
+    expect found.years.last().map(account => (account.year, account.paid)) == (2026, 10_316.7)
+  })
+}
+
+test "arrears may be paid in the week before a pay day, if they're marked" with scenarios {
+  with_tool(() => {
+    (piece, marked) = arrears_on("2027-01-25", 7886.17)
+    expect figures("2027-01-25", [(piece, marked)]).arrears
+      is Arrears { interest: 991.74, owed: 12.87, .. }
+    expect run_changed("2027-01-25", [(piece, marked.replace(`, "kind": "arrears"`, ""))])
+      == refused_until("2027-01-28", "2027-01-25")
+  })
+}
+
+test "a payment of arrears is checked as a lump sum is" with scenarios {
+  with_tool(() => {
+    expect run_changed(today, [arrears_on(today, 100), arrears_on(today, 100)]) == refused(
+      "the payment on 2027-01-08 is listed twice, "
+        + "so enter them as one sum if both were really received"
+    )
+    expect run_changed(today, [arrears_on("2027-01-09", 100)])
+      == refused("the payment on 2027-01-09 is after the date of the calculation")
+    expect run_changed(today, [arrears_on("2022-05-30", 100)])
+      == refused("the payment on 2022-05-30 is more than 31 days before the pension's start")
+    expect figures(today, [arrears_on("2026-12-28", 863.87)]).arrears.owed == 7021.26
+  })
+}
+
+test "with no arrears paid, or a payment of zero, the example is as it was" with scenarios {
+  with_tool(() => {
+    expect printed_json([]).contains(`"arrears_paid":0.00,`)
+    expect printed_json([arrears_on(today, 0)]) == printed_json([])
+    expect run_changed(today, [arrears_on(today, 0)])
+      == CommandResult { stdout: example_explanation }
+  })
+}
+
+test "a result that was saved without `arrears_paid` can still be read" with scenarios {
+  with_tool(() => {
+    saved = printed_json([]).replace(`"arrears_paid":0.00,`, "")
+    expect json.decode<Recalculation>(saved) == figures(today, [])
   })
 }
 

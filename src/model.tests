@@ -30,7 +30,7 @@ fn complete_months(from: Date, to: Date) -> Int {
 
 // The pay day that's still to come in the week after a monthly payment, if there is one.
 pub fn awaited_pay_day(payment: Payment, plan: Plan, as_of: Date) -> Date? {
-  if payment.kind is :lump_sum { return none }
+  if payment.kind is :lump_sum | :arrears { return none }
   payment.on.through(later(payment.on, 7)).first_where(date => {
     date > as_of and date.day == min(plan.pay_day, time.days_in_month(date.year, date.month))
   })

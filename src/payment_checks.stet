@@ -14,7 +14,7 @@ pub spec fn can_be_counted(payments: [Payment], start: Date, pay_day: Day, as_of
     payment.on <= as_of
       and payment.on.day_number() >= start.day_number() - 31
       and payments.count_of(payment) == 1
-      and (payment.kind == :lump_sum or is_clear_of_pay_days(payment.on, pay_day, as_of))
+      and (payment.kind is :lump_sum | :arrears or is_clear_of_pay_days(payment.on, pay_day, as_of))
   }
 }
 

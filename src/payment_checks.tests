@@ -14,9 +14,9 @@ test next_pay_day {
   1, day("9999-12-30")  => none
 }
 
-test "a lump sum is never taken for an early month" {
+test "a lump sum or a payment of arrears is never taken for an early month" {
   expect refuse_doubtful(
-    [paid("2026-12-23", :lump_sum)],
+    [paid("2026-12-23", each(PaymentKind.lump_sum, :arrears))],
     day("2022-07-01"),
     28,
     day("2026-12-24"),

@@ -41,6 +41,21 @@ test "the yearly accounts and the lump sum add up to the totals" (seed: u64) {
   expect found.years.sum(year => year.paid) + found.lump_sum.paid == found.total.paid
 }
 
+test "marking a lump sum as arrears moves it to that account, and changes nothing else" (
+  seed: u64,
+) {
+  given = random_case(seed)
+  before = tried(given) else return
+  for at, payment in given.record.payments {
+    if payment.kind is not :lump_sum { continue }
+    var marked = copy given, expected = copy before
+    marked.record.payments[at].kind = :arrears
+    expected.arrears.lump_sum.paid -= payment.amount
+    expected.arrears.arrears_paid += payment.amount
+    expect tried(marked) == if model.has_doubtful_payment(marked) { none } else { expected }
+  }
+}
+
 // Only the first month can be due within a week of the next. So it alone can be paid when it should
 // be, and still look like an early payment of the next month, or the same line twice.
 fn is_first_month_doubtful(given: Case) -> Bool {
@@ -111,7 +126,7 @@ test "the order of the payments changes no figure, nor whether the case is refus
     given.record.payments = List.filled_by(rng.below(6), _ => Payment {
       on: days[rng.below(days.size)],
       amount: Money.units(10_000 + rng.below(2)),
-      kind: PaymentKind.all[rng.below(2)],
+      kind: PaymentKind.all[rng.below(PaymentKind.all.size)],
     })
 
     found: Recalculation? = recalculate(given.plan, given.record, given.as_of) catch _ { none }

@@ -42,4 +42,4 @@ pub data Changes is Json { lump_sum: LumpSum? = none, survivor: Text? = none }
 pub type LumpSum = no_cash | cash(Amount) | percent(Percent)
 
 pub data Payment is Json { on: Date, amount: Amount, kind: PaymentKind = :pension }
-pub type PaymentKind = pension | lump_sum
+pub type PaymentKind = pension | lump_sum | arrears
