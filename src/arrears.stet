@@ -28,6 +28,12 @@ pub data Arrears is Json {
 pub data Account is Json { due: Amount, paid: Amount }
 pub data YearAccount is Json { year: Year, due: Amount = 0, paid: Amount = 0 }
 
+// The monthly payments and the lump sum.
+pub fn Arrears.paid_apart_from_arrears(self) -> Amount { @total.paid - @arrears_paid }
+
+// What was due less those payments. It's negative if they came to too much.
+pub fn Arrears.shortfall_apart_from_arrears(self) -> Money { @shortfall + @arrears_paid }
+
 pub spec fn keeps_the_rules(
   arrears: Arrears,
   plan: Plan,

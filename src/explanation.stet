@@ -42,11 +42,15 @@ pub fn text(passages: [Passage]) -> Text {
 }
 
 pub fn summary(found: Recalculation) -> Passage {
-  Arrears { owed, shortfall, interest, .. } = found.arrears
+  Arrears { owed, shortfall, interest, arrears_paid, .. } = found.arrears
   var said: List<Text> = [
     "Your pension has been worked out again from your corrected service record.",
     "These figures are as of {speech.date(found.as_of)}.",
   ]
+  if arrears_paid > 0 {
+    said.push("The plan has already paid you {say(found, arrears_paid)} in arrears.")
+  }
+
   if owed > 0 {
     said.push("The plan owes you {say(found, owed)}.")
     if interest > 0 and shortfall >= 0 {
@@ -127,12 +131,15 @@ fn about_change(found: Recalculation, step: Str, change: Change) -> List<Text> {
 }
 
 fn about_arrears(found: Recalculation) -> Passage {
-  Arrears { total, shortfall, interest, owed, .. } = found.arrears
+  Arrears { total, arrears_paid, interest, owed, .. } = found.arrears
+  paid = found.arrears.paid_apart_from_arrears()
+  shortfall = found.arrears.shortfall_apart_from_arrears()
+  scope = if arrears_paid > 0 { "Apart from arrears" } else { "In all" }
   var said: List<Text> = [
     "Here is how your payments add up.",
     "Your pension began on {speech.date(found.pension.start)}.",
     "In all, you should have been paid {say(found, total.due)}.",
-    "In all, you were paid {say(found, total.paid)}.",
+    "{scope}, you were paid {say(found, paid)}.",
   ]
   if shortfall > 0 {
     said.push("So you were paid {say(found, shortfall)} too little.")
@@ -146,6 +153,17 @@ fn about_arrears(found: Recalculation) -> Passage {
     said.push("There is no interest to add.")
   } else {
     said.push("Interest on the money you had to wait for comes to {say(found, interest)}.")
+  }
+
+  if arrears_paid > 0 {
+    said.push("You have been paid {say(found, arrears_paid)} in arrears.")
+    if owed > 0 { said.push("That leaves you owed {say(found, owed)}.") }
+    if owed < 0 {
+      said.push("That leaves you overpaid by {say(found, -owed)}.")
+    }
+
+    if owed == 0 { said.push("That leaves nothing owed either way.") }
+  } else if interest > 0 {
     if owed > 0 {
       said.push("With that interest, you are owed {say(found, owed)}.")
     }

@@ -87,14 +87,22 @@ test "a listener who adds up the payments gets the arrears that they're told" (s
   currency = found.currency
   due = sum_heard(all, "you should have been paid", currency)
   paid = sum_heard(all, "In all, you were paid", currency)
+    + sum_heard(all, "Apart from arrears, you were paid", currency)
+  arrears_paid = sum_heard(all, "You have been paid", currency)
+  expect arrears_paid == sum_heard(all, "already paid you", currency)
   expect due
     == sum_heard(all, "you were due", currency) + sum_heard(all, "lump sum comes to", currency)
   expect paid
     == sum_heard(all, "That year, you were paid", currency)
       + sum_heard(all, "As a lump sum", currency)
   expect due - paid == sum_heard(all, "too little", currency) - sum_heard(all, "too much", currency)
-  expect due - paid + sum_heard(all, "had to wait for", currency)
-    == sum_heard(all, "owes you", currency) - sum_heard(all, "overpaid by", currency)
+  owed = due - paid + sum_heard(all, "had to wait for", currency) - arrears_paid
+  expect owed == sum_heard(all, "owes you", currency) - sum_heard(all, "been overpaid by", currency)
+  if arrears_paid > 0 {
+    expect owed
+      == sum_heard(all, "leaves you owed", currency)
+        - sum_heard(all, "leaves you overpaid", currency)
+  }
 }
 
 fn with_old_service(seed: u64) -> Recalculation? {

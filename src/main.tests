@@ -511,6 +511,68 @@ test "paying the arrears squares the case, and is in no other account" with scen
   })
 }
 
+const squared_summary = """
+  Your pension has been worked out again from your corrected service record.
+  These figures are as of the eighth of January twenty twenty-seven.
+  The plan has already paid you seven thousand eight hundred and eighty-six pounds and seventeen pence in arrears.
+  Nothing is owed either way.
+  Your corrected pension is eleven thousand two hundred and fifty-four pounds a year.
+  That is nine hundred and thirty-seven pounds and eighty-three pence a month.
+  """
+
+const up_to_the_interest = """
+  Here is how your payments add up.
+  Your pension began on the first of July twenty twenty-two.
+  In all, you should have been paid eighty-six thousand seven hundred and sixty-eight pounds and fifty-seven pence.
+  Apart from arrears, you were paid seventy-nine thousand eight hundred and sixty-one pounds and twenty-seven pence.
+  So you were paid six thousand nine hundred and seven pounds and thirty pence too little.
+  """
+
+test "a retiree whose arrears were paid hears that, and not that it was too much" with scenarios {
+  with_tool(() => {
+    others = example_explanation.split_text("\n\n").list()[2..].join("\n\n")
+    expect run_changed(today, [arrears_on(today, 7886.17)]).stdout == """
+      {squared_summary}
+
+      {up_to_the_interest}
+      Interest on the money you had to wait for comes to nine hundred and seventy-eight pounds and eighty-seven pence.
+      You have been paid seven thousand eight hundred and eighty-six pounds and seventeen pence in arrears.
+      That leaves nothing owed either way.
+
+      {others}
+      """
+  })
+}
+
+test "too much in arrears is heard as an overpayment" with scenarios {
+  with_tool(() => {
+    changes = [arrears_on(today, 8000)]
+    expect figures(today, changes).arrears.owed == -113.83
+    expect run_changed(today, changes, "summary").stdout.lines()[2..5].join("\n") == """
+      The plan has already paid you eight thousand pounds in arrears.
+      You have been overpaid by one hundred and thirteen pounds and eighty-three pence.
+      This calculation does not decide whether you must pay any of it back.
+      """
+    expect second_passage(changes) == """
+      {up_to_the_interest}
+      Interest on the money you had to wait for comes to nine hundred and seventy-eight pounds and eighty-seven pence.
+      You have been paid eight thousand pounds in arrears.
+      That leaves you overpaid by one hundred and thirteen pounds and eighty-three pence.
+      """
+  })
+}
+
+test "if the other payments were right, the arrears are all overpaid" with scenarios {
+  with_tool(() => {
+    expect second_passage([("22.5", "15"), arrears_on(today, 100)]).lines()[3..].join("\n") == """
+      Apart from arrears, you were paid seventy-nine thousand eight hundred and sixty-one pounds and twenty-seven pence.
+      There is no interest to add.
+      You have been paid one hundred pounds in arrears.
+      That leaves you overpaid by one hundred pounds.
+      """
+  })
+}
+
 const in_two_parts = [arrears_on("2026-06-15", 3000), arrears_on("2026-10-15", 2000)]
 
 test "each payment of arrears stops the interest on that much" with scenarios {
@@ -519,6 +581,12 @@ test "each payment of arrears stops the interest on that much" with scenarios {
     expect found
       is Arrears { arrears_paid: 5000, shortfall: 1907.3, interest: 892.18, owed: 2799.48, .. }
     expect found.years.last().map(account => (account.year, account.paid)) == (2026, 10_316.7)
+    expect second_passage(in_two_parts) == """
+      {up_to_the_interest}
+      Interest on the money you had to wait for comes to eight hundred and ninety-two pounds and eighteen pence.
+      You have been paid five thousand pounds in arrears.
+      That leaves you owed two thousand seven hundred and ninety-nine pounds and forty-eight pence.
+      """
   })
 }
 

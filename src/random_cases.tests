@@ -40,7 +40,7 @@ pub fn random_case(seed: u64) -> Case {
   payments =
     Set.of(drawn).keys().filter(payment => model.awaited_pay_day(payment, plan, as_of) is none)
 
-  record = Record {
+  var record = Record {
     born: later(day("1954-01-01"), rng.below(2000)),
     pension_start: start,
     final_pay: Money.units(2_000_000 + rng.below(8_000_000)),
@@ -55,6 +55,15 @@ pub fn random_case(seed: u64) -> Case {
       survivor: if rng.below(2) == 0 { "option {rng.below(2)}" } else { none },
     },
     payments,
+  }
+
+  // Half of the cases have no payment of arrears, since they're explained differently.
+  for _ in 0..rng.below(2) * (1 + rng.below(3)) {
+    record.payments.push_unique(Payment {
+      on: later(as_of, -rng.below(time.days_between(start, as_of) + 10)),
+      amount: Money.units(min(rng.below(8), 1) * rng.below(200_000)),
+      kind: :arrears,
+    })
   }
 
   Case { plan, record, as_of }

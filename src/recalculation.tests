@@ -35,10 +35,11 @@ test "it agrees with a day-by-day model" (seed: u64) {
   expect tried(given).map(found => figures_of(found)) == model.figures(given)
 }
 
-test "the yearly accounts and the lump sum add up to the totals" (seed: u64) {
+test "the yearly accounts, the lump sum and the arrears paid add up to the totals" (seed: u64) {
   found = tried(random_case(seed))?.arrears else return
   expect found.years.sum(year => year.due) + found.lump_sum.due == found.total.due
-  expect found.years.sum(year => year.paid) + found.lump_sum.paid == found.total.paid
+  expect found.years.sum(year => year.paid) + found.lump_sum.paid + found.arrears_paid
+    == found.total.paid
 }
 
 test "marking a lump sum as arrears moves it to that account, and changes nothing else" (

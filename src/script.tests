@@ -7,10 +7,11 @@ import ./comparison { Change, Comparison }
 import ./increases { Increase }
 import ./listener { digits }
 import ./model
+import ./money { Money }
 import ./pension { SlicePension }
 import ./random_cases { Case }
 import ./recalculation { Recalculation }
-import ./record { LumpSum, WeeklyHours }
+import ./record { LumpSum, PaymentKind, WeeklyHours }
 
 type Line = Text?
 
@@ -34,12 +35,18 @@ fn when(is_said: Bool, sentence: Str) -> Line {
   if is_said { copy sentence } else { none }
 }
 
+fn paid_as(kind: PaymentKind, given: Case) -> Money {
+  given.record.payments.filter(payment => payment.kind == kind).sum(payment => payment.amount)
+}
+
 fn summary(given: Case, found: Recalculation) -> List<Line> {
+  arrears_paid = paid_as(:arrears, given)
   owed = found.arrears.owed
   interest = found.arrears.interest
   [
     "Your pension has been worked out again from your corrected service record.",
     "These figures are as of {given.as_of}.",
+    when(arrears_paid > 0, "The plan has already paid you ${arrears_paid} in arrears."),
     when(owed > 0, "The plan owes you ${owed}."),
     when(0 < interest <= owed, "That includes interest of ${interest}."),
     when(owed < 0, "You have been overpaid by ${-owed}."),
@@ -97,18 +104,31 @@ fn worth(step: Str, change: Change) -> List<Line> {
 
 fn arrears(given: Case, found: Recalculation) -> List<Line> {
   due = found.arrears.total.due
-  paid = given.record.payments.sum(payment => payment.amount)
+  paid = paid_as(:pension, given) + paid_as(:lump_sum, given)
+  arrears_paid = paid_as(:arrears, given)
   owed = found.arrears.owed
   interest = found.arrears.interest
-  [
+  lines: List<Line> = [
     "Here is how your payments add up.",
     "Your pension began on {given.record.pension_start}.",
     "In all, you should have been paid ${due}.",
-    "In all, you were paid ${paid}.",
+    when(arrears_paid == 0, "In all, you were paid ${paid}."),
+    when(arrears_paid > 0, "Apart from arrears, you were paid ${paid}."),
     when(paid < due, "So you were paid ${due - paid} too little."),
     when(paid > due, "So you were paid ${paid - due} too much."),
     when(interest == 0, "There is no interest to add."),
     when(interest > 0, "Interest on the money you had to wait for comes to ${interest}."),
+  ]
+  if arrears_paid > 0 {
+    return lines + [
+      "You have been paid ${arrears_paid} in arrears.",
+      when(owed > 0, "That leaves you owed ${owed}."),
+      when(owed < 0, "That leaves you overpaid by ${-owed}."),
+      when(owed == 0, "That leaves nothing owed either way."),
+    ]
+  }
+
+  lines + [
     when(interest > 0 and owed > 0, "With that interest, you are owed ${owed}."),
     when(interest > 0 and owed < 0, "That interest brings the overpayment down to ${-owed}."),
     when(interest > 0 and owed == 0, "That interest cancels the overpayment."),
@@ -151,9 +171,7 @@ fn lump_sum(given: Case, found: Recalculation) -> List<Line> {
   most = if has_asked { model.figures(given)?.lump_sum_most } else { none }
   choice = if given.plan.may_reopen.lump_sum and most is none { wanted } else { original }
   due = found.pension.lump_sum
-  paid = given.record.payments
-    .filter(payment => payment.kind is :lump_sum)
-    .sum(payment => payment.amount)
+  paid = paid_as(:lump_sum, given)
 
   var lines: List<Line> = ["Next is your lump sum."]
   lines.append(match most {
