@@ -6,17 +6,20 @@ import ./mistakes { Mistake }
 import ./money { Amount, Money, TooLarge }
 import ./pension { Pension }
 import ./plan { Plan }
-import ./record { Changes, Record, Spell, WeeklyHours }
+import ./record { Changes, Record, WeeklyHours }
 import ./refusal { Cause, Refusal }
 import ./service
 
 pub data Comparison is Json {
-  // The case on the old service and the original choices.
+  // The case on the old service and the original choices, without any payment of arrears.
   old: Figures,
   // Oldest first. Each one's worth is measured with the earlier ones already put right.
   corrections: List<Correction>,
-  // The last step, if either choice is reopened.
+  // The next step, if either choice is reopened.
   new_choices: Change? = none,
+  // The last step, if any arrears were paid. It takes them, and the interest that they saved, off
+  // what's owed.
+  arrears_payments: Change? = none,
 }
 
 // `pension` and `survivor` are yearly, as of the calculation. `owed` is negative if overpaid.
@@ -55,6 +58,7 @@ pub spec fn keeps_the_rules(
     )
     and (compared.new_choices is none)
       == (settled.lump_sum_outcome != :reopened and settled.survivor_outcome != :reopened)
+    and (compared.arrears_payments is none) == (accounts.arrears_paid == 0)
     and adds_up(compared, rebuilt, accounts)
 }
 
@@ -72,10 +76,15 @@ spec fn adds_up(compared: Comparison, rebuilt: Pension, accounts: Arrears) -> Bo
   }
 
   changes = compared.corrections.map(correction => correction.change)
-  match compared.new_choices {
-    some(last) => leads_to(compared.old, changes + [last], corrected)
-    none => leads_to(compared.old, changes, corrected)
-  }
+  leads_to(
+    compared.old,
+    changes + listed(compared.new_choices) + listed(compared.arrears_payments),
+    corrected,
+  )
+}
+
+spec fn listed(step: Change?) -> [Change] {
+  if step is some(change) { [change] } else { [] }
 }
 
 spec fn leads_to(first: Figures, changes: [Change], last: Figures) -> Bool {
@@ -118,22 +127,28 @@ pub fn compare(
   corrected = figures_of(rebuilt, accounts)
   is_reopened =
     rebuilt.choices.lump_sum_outcome is :reopened or rebuilt.choices.survivor_outcome is :reopened
+  has_paid_arrears = accounts.arrears_paid > 0
+  has_later_step = is_reopened or has_paid_arrears
+
+  // The old record would have brought no payment of arrears.
+  payments = record.payments.filter(payment => payment.kind is not :arrears)
+  var step = Record { ..record, service: old_spells, requested_changes: Changes {}, payments }
 
   // The figures with no mistakes put right, then with one, and so on.
   var stages = List<Figures>()
   for done in 0..found.size + 1 {
     invariant stages.size == done
-    invariant if done > found.size and not is_reopened { stages[found.size] == corrected }
+    invariant if done > found.size and not has_later_step { stages[found.size] == corrected }
 
     stages.push(
-      if done == found.size and not is_reopened {
+      if done == found.size and not has_later_step {
         corrected  // Nothing is left to change, so this stage is the corrected case itself.
       } else if done == 0 {
-        work_step(plan, record, as_of, copy old_spells, correction: none)
+        work_step(plan, step, as_of, correction: none)
       } else {
         latest = found[done - 1]
-        so_far = mistakes.put_right_through(latest.to, old_spells, spells)
-        work_step(plan, record, as_of, so_far, correction: latest.from)
+        step.service = mistakes.put_right_through(latest.to, old_spells, spells)
+        work_step(plan, step, as_of, correction: latest.from)
       }
     )
   }
@@ -148,25 +163,35 @@ pub fn compare(
     corrections.push(Correction { from, to, old_hours, hours, change })
   }
 
+  before_arrears = if not has_paid_arrears {
+    corrected
+  } else if is_reopened {
+    work_step(plan, Record { ..record, payments }, as_of, correction: none)
+  } else {
+    stages[found.size]
+  }
+
   Comparison {
     old: stages[0],
     corrections,
-    new_choices: if is_reopened { change_between(stages[found.size], corrected) } else { none },
+    new_choices: if is_reopened {
+      change_between(stages[found.size], before_arrears)
+    } else {
+      none
+    },
+    arrears_payments: if has_paid_arrears {
+      change_by_paying(before_arrears, corrected)
+    } else {
+      none
+    },
   }
 }
 
-// Works the case on these spells and the original choices. A refusal names `correction`.
-fn work_step(
-  plan: Plan,
-  record: Record,
-  as_of: Date,
-  take spells: List<Spell>,
-  correction: Date?,
-) -> Figures {
-  step = Record { ..record, service: spells, old_service: none, requested_changes: Changes {} }
+// Works the case as it stands after a step. A refusal names `correction`.
+fn work_step(plan: Plan, step: Record, as_of: Date, correction: Date?) -> Figures {
   {
     rebuilt = pension.rebuild(plan, step, as_of)
-    figures_of(rebuilt, arrears.work_out(plan, rebuilt, record.payments, as_of))
+    figures_of(rebuilt, arrears.work_out(plan, rebuilt, step.payments, as_of))
   } catch e {
     cause: Cause = match e {
       Refusal(reason) => :refused(reason)
@@ -186,7 +211,16 @@ fn figures_of(rebuilt: Pension, accounts: Arrears) -> Figures {
   }
 }
 
-// Both have the same payments taken off what's owed, so that difference can't overflow either.
+// The arrears and the interest that they saved may come to more than a Money can hold.
+fn change_by_paying(before: Figures, after: Figures) -> Change {
+  if before.owed.units.checked_sub(after.owed.units) is none {
+    fail Refusal.old_service(none, :too_large)
+  }
+
+  change_between(before, after)
+}
+
+// Where both have the same payments taken off what's owed, that difference can't overflow either.
 fn change_between(before: Figures, after: Figures) -> Change {
   Change {
     pension: after.pension - before.pension,

@@ -3,7 +3,7 @@ import ./model
 import ./plan { CashFactor, InterestRate, MayReopen, Slice }
 import ./random_cases { Case, later, random_case_with_old_service }
 import ./recalculation { Recalculation }
-import ./record { Choices, Payment }
+import ./record { Choices, Payment, Spell }
 import ./samples { day, plain_record, plain_slice, plan_of, spell }
 
 fn recalculated(given: Case) -> Recalculation {
@@ -70,7 +70,24 @@ test "each step agrees with a day-by-day model, and the first that fails is name
   expect (compared.new_choices is not none)
     == [settled.lump_sum_outcome, settled.survivor_outcome].has(:reopened)
   if compared.new_choices is some(change) { so_far = plus(so_far, change) }
+  expect so_far == modeled(model.without_arrears(given))
+
+  expect (compared.arrears_payments is not none)
+    == given.record.payments.any(payment => payment.kind is :arrears and payment.amount > 0)
+  if compared.arrears_payments is some(change) { so_far = plus(so_far, change) }
   expect so_far == corrected
+}
+
+test "paying arrears adds a step that lowers what's owed, and changes no other step" (seed: u64) {
+  given = random_case_with_old_service(seed)
+  found = tried(given) else return
+  compared = found.comparison else panic("the case has an old service")
+  expect Comparison { ..compared, arrears_payments: none }
+    == recalculated(model.without_arrears(given)).comparison
+  if compared.arrears_payments is some(change) {
+    expect change is Change { pension: 0, survivor: 0, lump_sum: 0, .. }
+    expect change.owed <= -found.arrears.arrears_paid
+  }
 }
 
 test "giving the old service changes no corrected figure" (seed: u64) {
@@ -171,6 +188,37 @@ test "the original choices have to work at every step, even if they're then reop
 
   given.record.original_choices = Choices { lump_sum: :no_cash, survivor: "withdrawn" }
   expect fault_in_old(given) == :no_survivor_option("withdrawn")
+}
+
+test "a rate of interest that's only needed without the arrears is never guessed" {
+  start = day("2020-01-01")
+  var given = plain_case([])
+  given.plan.interest_rates = [InterestRate { from: day("2020-06-01"), percent: 3.65 }]
+  given.record.payments = [Payment { on: start, amount: 50_000, kind: :arrears }]
+  expect recalculated(given) fails Refusal.old_service(
+    day("2000-01-01"),
+    :refused(:no_interest_rate(day("2020-01-31"))),
+  )
+
+  // With this, only the new lump sum is ever short.
+  given.record.payments.push(Payment { on: start, amount: 6000 })
+  expect recalculated(given) succeeds
+  given.plan.may_reopen.lump_sum = true
+  given.plan.slices[1].cash_factors = [CashFactor { age: 60, factor: 10 }]
+  given.record.requested_changes.lump_sum = :percent(10)
+  expect fault_in_old(given) == :no_interest_rate(start)
+  given.record.old_service = none
+  expect recalculated(given) succeeds
+}
+
+test "arrears are refused if they're too large to hold with the interest that they saved" {
+  most = Money.units(Int.max_value())
+  var given = plain_case([])
+  saved = recalculated(given).arrears.interest
+  given.record.payments = [Payment { on: day("2020-01-01"), amount: most - saved, kind: :arrears }]
+  expect recalculated(given).comparison?.arrears_payments?.owed == -most
+  given.record.payments[0].amount += 0.01
+  expect recalculated(given) fails Refusal.old_service(none, :too_large)
 }
 
 test "a step whose figures are too large to hold names the old service too" {

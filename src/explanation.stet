@@ -100,6 +100,13 @@ fn about_comparison(found: Recalculation, compared: Comparison) -> Passage {
     said.append(about_change(found, "Choosing again", change))
   }
 
+  if compared.arrears_payments is some(change) {
+    said.append([
+      "Those figures leave out the arrears that you have already been paid.",
+      "With any interest they saved, they come to {say(found, -change.owed)} in the plan's favor.",
+    ])
+  }
+
   Passage { topic: :comparison, sentences: said }
 }
 

@@ -590,6 +590,29 @@ test "each payment of arrears stops the interest on that much" with scenarios {
   })
 }
 
+test "the old record and its corrections leave out the arrears, which are the last step"
+    with scenarios {
+  with_tool(() => {
+    squared = [at_fifteen_hours, arrears_on(today, 7886.17)]
+    expect compared(squared)
+      == Comparison { ..from_fifteen_hours, arrears_payments: change(0, 0, 0, -7886.17) }
+    expect second_passage(squared) == """
+      {from_fifteen_hours_heard}
+      Those figures leave out the arrears that you have already been paid.
+      With any interest they saved, they come to seven thousand eight hundred and eighty-six pounds and seventeen pence in the plan's favor.
+      """
+
+    // These brought the interest down from 978.87 to 892.18.
+    expect compared(in_two_parts + [at_fifteen_hours])
+      == Comparison { ..from_fifteen_hours, arrears_payments: change(0, 0, 0, -5086.69) }
+    expect compared(squared + [asking_for(`{"percent": 25}`)])
+      == Comparison { ..compared(squared), new_choices: change(-703.37, 0, 9474.16, 7969.18) }
+
+    expect printed_json([at_fifteen_hours, arrears_on(today, 0)])
+      == printed_json([at_fifteen_hours])
+  })
+}
+
 test "arrears may be paid in the week before a pay day, if they're marked" with scenarios {
   with_tool(() => {
     (piece, marked) = arrears_on("2027-01-25", 7886.17)

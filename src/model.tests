@@ -184,8 +184,13 @@ pub fn mistakes_in(given: Case) -> List<Mistake> {
   found
 }
 
-// The case on its original choices and its old service, with only these mistakes put right. Each
-// day is a spell of its own.
+pub fn without_arrears(take given: Case) -> Case {
+  given.record.payments.retain(payment => payment.kind is :pension | :lump_sum)
+  given
+}
+
+// The case on its original choices and its old service, with only these mistakes put right and no
+// arrears paid. Each day is a spell of its own.
 pub fn with_put_right(take given: Case, done: [Mistake]) -> Case {
   old_service = given.record.old_service else panic("the case has an old service")
   given.record.service = working_days(given).filter_map(date => {
@@ -195,7 +200,7 @@ pub fn with_put_right(take given: Case, done: [Mistake]) -> Case {
   })
 
   given.record.requested_changes = Changes {}
-  given
+  without_arrears(given)
 }
 
 fn reduction(slice: Slice, months_early: Int) -> Int {

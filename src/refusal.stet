@@ -20,7 +20,8 @@ pub type Refusal =
   | payment_repeated(Date)
   | payment_before_pay_day(paid_on: Date, pay_day: Date)
   // The corrected case can be worked out, but a step on the way to it can't. `correction` is the
-  // first day of that step's correction, or none for the old service as it stood.
+  // first day of that step's correction, or none for the old service as it stood and for a step
+  // that isn't a correction.
   | old_service(correction: Date?, cause: Cause)
 
 pub type Cause = refused(Refusal) | too_large

@@ -79,6 +79,14 @@ fn what_changed(given: Case, compared: Comparison) -> List<Line> {
 
   lines.push(when(wrong.is_empty(), "Your service was recorded correctly."))
   if compared.new_choices is some(change) { lines.append(worth("Choosing again", change)) }
+  if paid_as(:arrears, given) > 0 {
+    change = compared.arrears_payments else panic("arrears that were paid are a step")
+    lines.append([
+      "Those figures leave out the arrears that you have already been paid.",
+      "With any interest they saved, they come to ${-change.owed} in the plan's favor.",
+    ])
+  }
+
   lines
 }
 
