@@ -44,6 +44,7 @@ pub spec fn keeps_the_rules(
   payment_checks.can_be_counted(payments, pension.start, plan.pay_day, as_of)
     and is_balanced(arrears, pension, payments)
     and is_itemized(arrears, payments)
+    and counts_all_once(arrears)
     and has_interest_on_shortfall(arrears, pension, payments, plan, as_of)
     and are_the_installments(arrears.installments, pension, plan.pay_day, as_of)
 }
@@ -68,6 +69,14 @@ spec fn is_itemized(arrears: Arrears, payments: [Payment]) -> Bool {
       == payments.filter(payment => payment.kind == :lump_sum).sum(payment => payment.amount.units)
     and arrears.arrears_paid.units
       == payments.filter(payment => payment.kind == :arrears).sum(payment => payment.amount.units)
+}
+
+// Whether no money that was paid is missing from the accounts, or is in two of them.
+spec fn counts_all_once(arrears: Arrears) -> Bool {
+  arrears.years.sum(account => account.paid.units)
+      + arrears.lump_sum.paid.units
+      + arrears.arrears_paid.units
+    == arrears.total.paid.units
 }
 
 spec fn are_yearly_totals(years: [YearAccount], due: [Entry], paid: [Entry]) -> Bool {
@@ -152,8 +161,13 @@ pub fn work_out(plan: Plan, pension: Pension, payments: [Payment], as_of: Date) 
   total = Account { due: sum_of(due), paid: sum_of(paid) }
   accrued = interest.on_shortfall(due, paid, plan.interest_rates, as_of)
 
+  monthly_payments = paid_as(:pension, payments)
+  years = by_year(installments, monthly_payments)
+  proof years_add_up(years, monthly_payments)
+  proof kinds_add_up(payments)
+
   Arrears {
-    years: by_year(installments, paid_as(:pension, payments)),
+    years,
     installments,
     lump_sum: Account { due: pension.lump_sum, paid: sum_of(paid_as(:lump_sum, payments)) },
     arrears_paid: sum_of(paid_as(:arrears, payments)),
@@ -162,6 +176,26 @@ pub fn work_out(plan: Plan, pension: Pension, payments: [Payment], as_of: Date) 
     interest: accrued,
     owed: money.add(total.due, accrued) - total.paid,
   }
+}
+
+proof fn years_add_up(years: [YearAccount], paid: [Entry]) {
+  require every at in 1..years.size { years[at - 1].year < years[at].year }
+  require every account in years { account.paid.units == total_in(account.year, paid) }
+  claim years.sum(account => account.paid.units) == paid.sum(entry => {
+    if years.any(account => account.year == entry.on.year) { entry.amount.units } else { 0 }
+  })
+
+  last = years.last() else return
+  earlier = years[..years.size - 1]
+  years_add_up(earlier, paid)
+  prove every account in earlier { account.year < last.year }
+}
+
+proof fn kinds_add_up(payments: [Payment]) {
+  claim payments.sum(payment => payment.amount.units)
+    == payments.filter(payment => payment.kind == :pension).sum(payment => payment.amount.units)
+      + payments.filter(payment => payment.kind == :lump_sum).sum(payment => payment.amount.units)
+      + payments.filter(payment => payment.kind == :arrears).sum(payment => payment.amount.units)
 }
 
 // A twelfth of a yearly amount.

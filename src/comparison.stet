@@ -76,15 +76,11 @@ spec fn adds_up(compared: Comparison, rebuilt: Pension, accounts: Arrears) -> Bo
   }
 
   changes = compared.corrections.map(correction => correction.change)
-  leads_to(
-    compared.old,
-    changes + listed(compared.new_choices) + listed(compared.arrears_payments),
-    corrected,
-  )
-}
-
-spec fn listed(step: Change?) -> [Change] {
-  if step is some(change) { [change] } else { [] }
+  match (compared.new_choices, compared.arrears_payments) {
+    (some(chosen), some(paid)) => leads_to(compared.old, changes + [chosen, paid], corrected)
+    (some(last), none) | (none, some(last)) => leads_to(compared.old, changes + [last], corrected)
+    (none, none) => leads_to(compared.old, changes, corrected)
+  }
 }
 
 spec fn leads_to(first: Figures, changes: [Change], last: Figures) -> Bool {

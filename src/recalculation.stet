@@ -6,7 +6,7 @@ import ./comparison { Comparison }
 import ./money { Amount, Currency }
 import ./pension { Pension }
 import ./plan { Plan }
-import ./record { Hours, Record }
+import ./record { Hours, Payment, Record }
 
 pub data Recalculation is Json {
   as_of: Date,
@@ -102,5 +102,28 @@ pub proof fn old_service_is_ignored(plan: Plan, record: Record, without: Record,
       and recalculate(plan, without, as_of) succeeds {
     recalculate(plan, without, as_of)
       == Recalculation { ..recalculate(plan, record, as_of), comparison: none }
+  }
+}
+
+// Marking a lump sum as arrears changes neither the pension nor what's owed.
+pub proof fn marking_is_harmless(
+  plan: Plan,
+  record: Record,
+  marked: Record,
+  at: Size,
+  as_of: Date,
+) {
+  require marked == Record { ..record, payments: marked.payments }
+  require at < record.payments.size, record.payments[at].kind == :lump_sum
+  require marked.payments.size == record.payments.size
+  require every index, payment in record.payments {
+    marked.payments[index]
+      == if index == at { Payment { ..payment, kind: :arrears } } else { payment }
+  }
+
+  claim if recalculate(plan, record, as_of) succeeds and recalculate(plan, marked, as_of) succeeds {
+    recalculate(plan, marked, as_of).pension == recalculate(plan, record, as_of).pension
+      and recalculate(plan, marked, as_of).arrears.owed
+        == recalculate(plan, record, as_of).arrears.owed
   }
 }
