@@ -41,3 +41,12 @@ sed -e 's/.*"service": \[{[^}]*},//' -e 's/,{[^}]*}\], "original_choices".*//' r
 "$PROGRAM" plan.json compared.json --as-of 9999-12-31 > out
 grep -qxF 'That is one thousand pounds a month.' out
 [ "$(grep -cxF 'Putting that right adds twenty-five pence a year to your pension.' out)" = 2 ]
+
+# The same again, with each month's missing pound paid as arrears on its pay day.
+sed 's/{"on": "[^"]*", "amount": 999/&},&, "kind": "arrears"/g; s/999, "kind"/1, "kind"/g' \
+  compared.json > squared.json
+"$PROGRAM" plan.json squared.json --as-of 9999-12-31 > out
+grep -qxF 'The plan has already paid you seventy-two thousand pounds in arrears.' out
+grep -qxF 'So you were paid seventy-two thousand pounds too little.' out
+grep -qxF 'That leaves nothing owed either way.' out
+grep -qxF 'Those figures leave out the arrears that you have already been paid.' out

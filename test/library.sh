@@ -9,7 +9,7 @@ stet add "$project" pensions/put_right
 # Twenty full-time years earn a third of final pay.
 cat > src/main.stet <<'END'
 import time { Date }
-import pensions/put_right { Choices, Plan, Record, Slice, Spell, SurvivorOption }
+import pensions/put_right { Choices, Payment, Plan, Record, Slice, Spell, SurvivorOption }
 
 fn main() {
   joined = Date { year: 2000, month: 1, day: 1 }
@@ -41,12 +41,17 @@ fn main() {
   compared = put_right.recalculate(plan, Record { ..record, old_service: [] }, retired).comparison
     else panic("an empty list is an old service")
   Console.print("{compared.old.pension} + {compared.corrections[0].change.pension}")
+
+  payments: List<Payment> = [Payment { on: retired, amount: 25, kind: :arrears }]
+  paid = put_right.recalculate(plan, Record { ..record, payments }, retired).arrears.arrears_paid
+  Console.print("{paid} in arrears")
 }
 END
 
 stet run src/main.stet > out
 grep -qxF '12000.00' out
 grep -qxF '0.00 + 12000.00' out
+grep -qxF '25.00 in arrears' out
 grep -qxF 'Your corrected pension is twelve thousand euros a year.' out
 
 # Whatever the command can do, a caller can too. So its own source has to work here.
