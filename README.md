@@ -63,7 +63,7 @@ to two places, and percents and factors have up to four. An unknown name is an e
 | `old_service` | Optional. The spells as they were first recorded, in the same form, or `[]` if none was |
 | `original_choices` | A `survivor` option's name, and a `lump_sum`: `"no_cash"`, `{"cash": 20000}`, or `{"percent": 20}` of the pension given up |
 | `requested_changes` | Either choice that the retiree would like to make again, if any |
-| `payments` | All that was received. Mark a lump sum with `"kind": "lump_sum"` |
+| `payments` | All that was received. Mark a lump sum with `"kind": "lump_sum"`, and a payment of arrears with `"kind": "arrears"` |
 
 A doubtful payment would lower what's owed, so a case is refused for any of these:
 - A payment that's dated more than 31 days before the pension's start, or after the calculation.
@@ -92,6 +92,23 @@ in the form of the request.
 6. Each day that ends with more due than paid earns simple interest on the difference.
 
 [NOTES.md](NOTES.md) has the finer rules, and what was decided where the specification is silent.
+
+## Paying the arrears
+Once the plan has paid the arrears, add that payment to the record, and work the case again:
+
+```json
+{"on": "2027-01-08", "amount": 7886.17, "kind": "arrears"}
+```
+
+The example's summary then says:
+
+    The plan has already paid you seven thousand eight hundred and eighty-six pounds and seventeen pence in arrears.
+    Nothing is owed either way.
+
+There may be several. Each counts toward the total paid, the shortfall, the interest and what's owed,
+but it's in no year's account, nor the lump sum's. Their sum is `arrears.arrears_paid`, in the JSON
+and in a caller's result. The retiree hears what they were paid apart from arrears, then the arrears,
+and then what that leaves. Like a lump sum, such a payment may be in the seven days before a pay day.
 
 ## What was wrong, and what it's worth
 Say that the example's part-time years were first recorded at 15 hours. Add this to its record:
@@ -129,10 +146,15 @@ The JSON, and a caller's result, have the same in `comparison`:
 
 A correction is a longest run of days with the same old hours and the same, different, corrected
 hours. A day without service has zero hours, and a slice's boundary doesn't split a correction.
-1. `old` is the case on the old service and the original choices, with the same payments and date.
+1. `old` is the case on the old service and the original choices, with the same date. It has the same
+   payments, apart from any of arrears, which the old record wouldn't have brought.
 2. The corrections are put right one at a time, oldest first, keeping the earlier ones. Each is worth
    the `change` that its step makes, which may be negative.
-3. If either choice is reopened, the new choices are one last step, whose change is in `new_choices`.
+3. If either choice is reopened, the new choices are one more step, whose change is in `new_choices`.
+4. If any arrears were paid, those payments are the last step, whose change is in `arrears_payments`.
+   It takes them, and the interest that they saved, off what's owed. The passage then ends "Those
+   figures leave out the arrears that you have already been paid. With any interest they saved, they
+   come to … in the plan's favor."
 
 **The order of the steps affects each one's worth,** though not their total. For instance, interest
 runs only while the retiree is short, so a correction that just uses up an overpayment earns none.
@@ -171,14 +193,19 @@ accepts:
 - **Interest.** It's each day's shortfall at the plan's rate for that day, and the plan has a rate
   for every day with a shortfall.
 - **Arrears.** What's owed is the lump sum and the installments, less all the payments, plus interest
-  that's never negative. Each payment is counted in the lump sum's account or in its own year's.
+  that's never negative.
+- **Accounts.** Each payment is counted in just one, by its kind: its own year's, the lump sum's or
+  the arrears'. Together they come to the total paid.
+- **Marking a payment as arrears.** If a case is accepted both with a payment marked as a lump sum
+  and with it marked as arrears, the pension and what's owed are the same.
 - **Payments.** None is listed twice, or dated after the calculation or more than 31 days before the
   start. No monthly one is in the seven days before a pay day that's still to come.
 - **Corrections.** Each day whose hours were wrong is in exactly one, at its old and corrected hours,
   and no other day is in any, however the spells are cut or ordered. Each is a longest run, and
   they're listed oldest first. The old spells meet the same rules as the corrected ones.
 - **The changes add up.** The old record's four figures, plus all the changes, are exactly the
-  corrected figures. New choices are a step just when a choice is reopened.
+  corrected figures. New choices are a step just when a choice is reopened, and payments of arrears
+  just when they come to more than zero.
 - **The old service changes nothing else.** If a case is accepted both with it and without it, the
   two results differ only in `comparison`.
 
@@ -195,9 +222,10 @@ say that a case is accepted, or that no call panics.
 The rest is only tested:
 - **That valid cases are accepted.** Random cases are compared with a day-by-day model, and others
   were worked by hand.
-- **The old record's figures, and each step's worth.** The proof covers only their sum. The model
-  works each step afresh, and it also says which step a refusal has to name. That a case's own
-  refusal comes before one about its old service is tested by examples.
+- **The old record's figures, and each step's worth.** The proof covers only their sum, and not
+  which steps leave out the payments of arrears. The model works each step afresh, and it also says
+  which step a refusal has to name. That a case's own refusal comes before one about its old service
+  is tested by examples, and so are the refusals that only a payment of arrears brings about.
 - **How two whole cases compare.** A request above the limit leaves every figure as it is without
   one, a case that asks for the most is accepted, and the order of the payments changes no figure.
 - **The reason for a refusal.** A cash factor, a year's increase, a survivor option, the last
@@ -207,8 +235,8 @@ The rest is only tested:
   doubtful payment's refusal names are tested by examples.
 - **The whole explanation.** A separate listener turns its words back into digits, in the plan's
   currency. What it hears is compared with a script of every sentence that should be said, in order.
-  It also adds up each part, the arrears and the changes from the words alone. Service is told
-  oldest first.
+  It also adds up each part, the arrears and the changes from the words alone. That covers the two
+  figures that are told apart from arrears, which aren't in the result. Service is told oldest first.
 - **The command,** with its exit codes, a case with 6,000 years of payments, and one with 3,522
   corrections.
 - **Use from another project,** which adds the library, and runs the command's own source.
