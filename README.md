@@ -176,13 +176,15 @@ accepts:
 - **Choices.** The choices in force are the original ones, unless a change is requested and the plan
   allows it. Where the lump sum may be reopened, a new one is granted just when it's within the
   limit. Each choice is rightly marked as unchanged, reopened, denied or above the limit.
-- **The most.** It's given just when a request is marked as above the limit, in the request's form.
-  It's exactly at the limit, measured with the survivor's option that's in force.
+- **The most that may be asked for.** This figure is given just when a request for a lump sum is
+  marked as above the limit. It's in cash or a percent, as the request was. It's exactly at the
+  limit, measured with the survivor's option that's in force.
 - **The lump sum.** One that was chosen as cash is exactly that cash, and every slice gives up the
   same fraction for it. One that was chosen as a percent gives up that percent of each slice. Each
   slice is valued at its own factor for exactly the retiree's age, and a reopened choice is within
   the plan's limit.
-- **The survivor.** The share and its cost are the option's percents of each reduced slice.
+- **The survivor.** The survivor's share, and its cost to the retiree, are the chosen option's
+  percents of each slice after its early retirement reduction.
 - **Increases.** Each slice with service, and its survivor's share, rises once a year by the percent
   in its own table, with the first prorated if the plan says so. No slice falls below what it began
   at.
@@ -190,34 +192,43 @@ accepts:
   now, and the monthly pension is a twelfth.
 - **Installments.** There's one for each month whose pay day has come. It's a twelfth of what the
   slices paid at that time, less the first month's days before the start.
-- **Interest.** It's each day's shortfall at the plan's rate for that day, and the plan has a rate
-  for every day with a shortfall.
+- **Interest.** It's earned on each day's shortfall, at the latest rate that had begun by that day,
+  and every day with a shortfall has such a rate. The shortfall is the pension and lump sum due by
+  then, less all that was paid. So money that was paid as interest also offsets any later shortfall.
 - **Arrears.** What's owed is the lump sum and the installments, less all the payments, plus interest
   that's never negative.
-- **Accounts.** Each payment is counted in just one, by its kind: its own year's, the lump sum's or
-  the arrears'. Together they come to the total paid.
+- **Accounts.** Each payment is counted in just one account, by its kind: its own year's, the lump
+  sum's or the arrears'. Together they come to the total paid.
 - **Marking a payment as arrears.** If a case is accepted both with a payment marked as a lump sum
   and with it marked as arrears, the pension and what's owed are the same.
-- **Payments.** None is listed twice, or dated after the calculation or more than 31 days before the
-  start. No monthly one is in the seven days before a pay day that's still to come.
-- **Corrections.** Each day whose hours were wrong is in exactly one, at its old and corrected hours,
-  and no other day is in any, however the spells are cut or ordered. Each is a longest run, and
-  they're listed oldest first. The old spells meet the same rules as the corrected ones.
-- **The changes add up.** The old record's four figures, plus all the changes, are exactly the
-  corrected figures. New choices are a step just when a choice is reopened, and payments of arrears
-  just when they come to more than zero.
+- **Payments.** No two have the same date, amount and kind. One that's entered twice under different
+  kinds, such as once as arrears and once unmarked, is counted twice. None is dated after the
+  calculation, or more than 31 days before the start. No monthly one is in the seven days before a
+  pay day that's still to come.
+- **Corrections.** Each day whose hours were wrong is in exactly one correction, at its old and
+  corrected hours, and no other day is in any, however the spells are cut or ordered. Days in a row
+  with the same mistake make one correction, and the oldest comes first. The old spells meet the same
+  rules as the corrected ones.
+- **The changes add up.** The old record's pension, survivor's pension, lump sum and amount owed,
+  plus all the changes, are exactly the corrected figures. New choices are a step just when a choice
+  is reopened, and payments of arrears just when they come to more than zero.
 - **The old service changes nothing else.** If a case is accepted both with it and without it, the
   two results differ only in `comparison`.
 
 Some helpers have proofs of their own:
-- The check on the payments refuses only what's listed above, in whatever order they come.
-- When the choices are settled, asking for the most that was given gets it, unless that's refused.
-- Service that's put right through a day has the corrected hours until then, and the old ones after.
+- The check on the payments refuses only those that break the rule on payments above, in whatever
+  order they come.
+- The step that decides the choices grants a request for the most that it gave, unless it refuses
+  the case.
+- When the old service is put right up to a day, it has the corrected hours through that day, and the
+  old hours after it.
 - The interest is zero if the payments never fell behind.
 - The list of words for a whole number adds back up to that number.
 
 The proofs stop at the figures. They take the rules in [NOTES.md](NOTES.md) as right, and they don't
-say that a case is accepted, or that no call panics.
+say that a case is accepted, or that no call panics. Nor do they say that the plan's tables are
+complete: if a reduction or an interest rate is left out and other rows cover its place, the figures
+change with no warning.
 
 The rest is only tested:
 - **That valid cases are accepted.** Random cases are compared with a day-by-day model, and others
@@ -230,9 +241,8 @@ The rest is only tested:
   one, a case that asks for the most is accepted, and the order of the payments changes no figure.
 - **The reason for a refusal.** A cash factor, a year's increase, a survivor option, the last
   reduction or the first interest rates are taken out of a valid case. It has to be refused for that
-  row if the pension needs it, and otherwise give the same figures. Any other missing reduction or
-  interest rate goes unnoticed, since the rows that are left cover its place. The dates that a
-  doubtful payment's refusal names are tested by examples.
+  row if the pension needs it, and otherwise give the same figures. The dates that a doubtful
+  payment's refusal names are tested by examples.
 - **The whole explanation.** A separate listener turns its words back into digits, in the plan's
   currency. What it hears is compared with a script of every sentence that should be said, in order.
   It also adds up each part, the arrears and the changes from the words alone. That covers the two
