@@ -653,6 +653,60 @@ test "a result that was saved without `arrears_paid` can still be read" with sce
   })
 }
 
+// The change to the example's record that puts these spells in place of its part-time one.
+fn part_time_as(spells: [Spell]) -> Edit {
+  (
+    `{"from": "1995-09-01", "to": "2006-08-31", "hours": 22.5}`,
+    spells.map(each => json.encode(each)).join(","),
+  )
+}
+
+fn summary_of(as_of: Str, changes: [Edit]) -> Text { run_changed(as_of, changes, "summary").stdout }
+
+// How a summary ends, if the record has these breaks.
+fn told_of(breaks: Str) -> Text {
+  " a month.\nYour corrected record has {breaks}.\nDays in a break earn no pension.\n"
+}
+
+test "a break in service is told at the end of the summary" with scenarios {
+  with_tool(() => {
+    a_year: List<Edit> = [("2006-08-31", "2005-08-31")]
+    expect figures(today, a_year).arrears.owed == 5764.89
+    expect summary_of(today, a_year)
+      .ends_with(told_of("one break in service, of three hundred and sixty-five days"))
+
+    a_day: List<Edit> = [("2006-08-31", "2006-08-30")]
+    expect figures(today, a_day).arrears.owed == 7880.28
+    expect summary_of(today, a_day).ends_with(told_of("one break in service, of one day"))
+  })
+}
+
+test "days after the last spell aren't a break" with scenarios {
+  with_tool(() => {
+    changes: List<Edit> = [("2022-06-30", "2022-05-31")]
+    expect figures(today, changes).arrears.owed == 7595.62
+    expect summary_of(today, changes).ends_with(" a month.\n")
+  })
+}
+
+test "each weekend that the spells leave out is a break" with scenarios {
+  with_tool(() => {
+    weeks = List.filled_by(575, week => Spell {
+      from: max(day("1995-09-01"), later(day("1995-08-28"), 7 * week)),
+      to: min(day("2006-08-31"), later(day("1995-09-01"), 7 * week)),
+      hours: 22.5,
+    })
+
+    expect figures(today, [part_time_as(weeks)]).arrears.owed == 1127
+    expect summary_of(today, [part_time_as(weeks)]).ends_with(
+      told_of(
+        "five hundred and seventy-four breaks in service, "
+          + "of one thousand one hundred and forty-eight days in all"
+      )
+    )
+  })
+}
+
 test "a file that can't be read exits with 2, and says where" with scenarios {
   with_tool(() => {
     expect run_command("x record --as-of 2027-01-08")
