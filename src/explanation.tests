@@ -3,7 +3,7 @@ import ./money { Currency, Money, Percent }
 import ./number_words { Count }
 import ./plan { CashFactor, EarlyReduction, Slice }
 import ./random_cases { Case, random_case, random_case_with_old_service }
-import ./record { Choices, Hours, LumpSum, Payment, PaymentKind, Record }
+import ./record { Choices, Hours, LumpSum, Payment, PaymentKind, Record, Spell }
 import ./samples { day, plain_record, plain_slice, plan_of, spell }
 import ./script
 
@@ -238,6 +238,21 @@ test "a penny either way changes what's said" {
   }
 
   _ = checked(Case { plan: plan_of([slice]), record, as_of: day("2020-01-02") })
+}
+
+// The middle slice has only the third day, so a break may cross a slice's boundary, or fill a
+// slice.
+test "every way of working five days in a row is heard as it was" {
+  service = day("2019-12-01").through(day("2019-12-05")).filter_map(date => {
+    hours = Hours.of(each(0, 20, 40)) else return none
+    Spell { from: date, to: date, hours }
+  })
+
+  _ = checked(Case {
+    plan: plan_of(["2019-12-01", "2019-12-03", "2019-12-04"].map(from => plain_slice(from))),
+    record: Record { ..plain_record(), service },
+    as_of: day("2020-01-01"),
+  })
 }
 
 test "one day, one hour and one month are said in the singular" {

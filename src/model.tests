@@ -168,6 +168,14 @@ pub fn working_days(given: Case) -> List<Date> {
   given.plan.slices[0].from.through(given.record.pension_start)
 }
 
+// How many days each break has. The days before the first spell and after the last aren't breaks.
+pub fn breaks_in(given: Case) -> List<Int> {
+  is_worked = working_days(given).map(date => hours_on(given.record.service, date) > 0)
+  first = is_worked.find(true) else return []
+  last = is_worked.find_last_where(worked => worked) else first
+  is_worked[first..last].chunks_by(worked => worked).filter(run => not run[0]).map(run => run.size)
+}
+
 pub fn mistakes_in(given: Case) -> List<Mistake> {
   old_service = given.record.old_service else panic("the case has an old service")
   days = working_days(given)

@@ -43,6 +43,8 @@ fn summary(given: Case, found: Recalculation) -> List<Line> {
   arrears_paid = paid_as(:arrears, given)
   owed = found.arrears.owed
   interest = found.arrears.interest
+  breaks = model.breaks_in(given)
+  missing = counted(breaks.sum(), "day")
   [
     "Your pension has been worked out again from your corrected service record.",
     "These figures are as of {given.as_of}.",
@@ -54,6 +56,12 @@ fn summary(given: Case, found: Recalculation) -> List<Line> {
     when(owed == 0, "Nothing is owed either way."),
     "Your corrected pension is ${found.pension.now.pension} a year.",
     "That is ${found.monthly} a month.",
+    when(breaks.size == 1, "Your corrected record has 1 break in service, of {missing}."),
+    when(
+      breaks.size > 1,
+      "Your corrected record has {breaks.size} breaks in service, of {missing} in all.",
+    ),
+    when(breaks.size > 0, "Days in a break earn no pension."),
   ]
 }
 
