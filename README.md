@@ -65,6 +65,15 @@ to two places, and percents and factors have up to four. An unknown name is an e
 | `requested_changes` | Either choice that the retiree would like to make again, if any |
 | `payments` | All that was received. Mark a lump sum with `"kind": "lump_sum"`, and a payment of arrears with `"kind": "arrears"` |
 
+Service is counted in calendar days, so **a spell has to cover its weekends and holidays.** A longest
+run of days without service, between the corrected service's first and last days, is a break. It may
+be real, so the case is still worked out, and the summary ends like this:
+
+    Your corrected record has two breaks in service, of ninety days in all.
+    Days in a break earn no pension.
+
+Days that are missing at either end of the service go unnoticed.
+
 A doubtful payment would lower what's owed, so a case is refused for any of these:
 - A payment that's dated more than 31 days before the pension's start, or after the calculation.
 - Two payments with the same date, amount and kind. If both were really received, enter them as one

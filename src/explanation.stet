@@ -65,7 +65,20 @@ pub fn summary(found: Recalculation) -> Passage {
 
   said.push("Your corrected pension is {say(found, found.pension.now.pension)} a year.")
   said.push("That is {say(found, found.monthly)} a month.")
+  said.append(about_breaks(found.pension.breaks()))
   Passage { topic: :summary, sentences: said }
+}
+
+fn about_breaks(breaks: [Size]) -> List<Text> {
+  if breaks.is_empty() { return [] }
+
+  count = speech.count(breaks.size, "break", "breaks")
+  days = speech.count(breaks.sum(), "day", "days")
+  in_all = if breaks.size > 1 { " in all" } else { "" }
+  [
+    "Your corrected record has {count} in service, of {days}{in_all}.",
+    "Days in a break earn no pension.",
+  ]
 }
 
 fn about_comparison(found: Recalculation, compared: Comparison) -> Passage {

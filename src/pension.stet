@@ -32,6 +32,11 @@ pub data SlicePension is Json {
   now: Yearly,
 }
 
+// How many days each break in service has. A break may cross a slice's boundary.
+pub fn Pension.breaks(self) -> List<Size> {
+  service.breaks(@slices.flat_map(part => part.earning.service))
+}
+
 // Whether `part` was raised by the slice's own table, from its own starting amounts. A slice
 // without service pays nothing, and isn't raised.
 spec fn has_own_increases(part: SlicePension, slice: Slice, timing: Timing) -> Bool {

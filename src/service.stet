@@ -123,3 +123,14 @@ fn part_in_slice(slices: Slices, index: Size, spell: Spell) -> Spell? {
 
   Spell { ..spell, from: Date.from_day_number(first), to: Date.from_day_number(last) }
 }
+
+// Returns how many days each break between the spells has. The spells are oldest first.
+pub fn breaks(spells: [Spell]) -> List<Size> {
+  var found = List<Size>()
+  for at in 1..spells.size {
+    days = time.days_between(spells[at - 1].to, spells[at].from) - 1
+    if days > 0 { found.push(days) }
+  }
+
+  found
+}
