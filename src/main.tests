@@ -707,6 +707,41 @@ test "each weekend that the spells leave out is a break" with scenarios {
   })
 }
 
+const reopening_both: Edit = (`"lump_sum": true`, `"lump_sum": true, "survivor": true`)
+
+test "the summary says that its figures include a new lump sum" with scenarios {
+  with_tool(() => {
+    expect summary_of(today, [(`"survivor": "enhanced"`, `"lump_sum": "no_cash"`)]) == """
+      Your pension has been worked out again from your corrected service record.
+      These figures are as of the eighth of January twenty twenty-seven.
+      They include your new choice of lump sum.
+      You have been overpaid by eighteen thousand seven hundred and seventy-one pounds and ninety-one pence.
+      This calculation does not decide whether you must pay any of it back.
+      Your corrected pension is fourteen thousand and sixty-seven pounds and fifty-one pence a year.
+      That is one thousand one hundred and seventy-two pounds and twenty-nine pence a month.
+
+      """
+  })
+}
+
+test "both new choices are told, before any arrears that were paid" with scenarios {
+  with_tool(() => {
+    changes = [reopening_both, asking_for(`"no_cash"`)]
+    expect figures(today, changes).arrears.owed == -22_437.31
+    expect summary_of(today, changes + [arrears_on(today, 100)]).lines()[2..5] == [
+      "They include your new choice of lump sum.",
+      "They include your new choice of pension for your survivor.",
+      "The plan has already paid you one hundred pounds in arrears.",
+    ]
+  })
+}
+
+test "a request that's above the limit isn't in the summary" with scenarios {
+  with_tool(() => {
+    expect summary_of(today, [asking_for(`{"percent": 30}`)]) == summary_of(today, [])
+  })
+}
+
 test "a file that can't be read exits with 2, and says where" with scenarios {
   with_tool(() => {
     expect run_command("x record --as-of 2027-01-08")
