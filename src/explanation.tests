@@ -3,7 +3,7 @@ import ./money { Currency, Money, Percent }
 import ./number_words { Count }
 import ./plan { CashFactor, EarlyReduction, Slice }
 import ./random_cases { Case, random_case, random_case_with_old_service }
-import ./record { Choices, Hours, LumpSum, Payment, PaymentKind, Record, Spell }
+import ./record { Changes, Choices, Hours, LumpSum, Payment, PaymentKind, Record, Spell }
 import ./samples { day, plain_record, plain_slice, plan_of, spell }
 import ./script
 
@@ -43,6 +43,16 @@ test "a retiree who asks for too much hears the most, in the form that they aske
       expect text(checked(given)).contains("more than the plan allows.\nThe most")
     }
   }
+}
+
+// This goes by the words alone, so it holds whatever the script takes a new choice to be.
+test "a request never changes the summary unless the summary tells of a new choice" (seed: u64) {
+  told = summary(recalculated(seed) else return).sentences
+  if told.any(sentence => sentence.contains("your new choice")) { return }
+
+  given = random_case(seed)
+  unasked = Record { ..given.record, requested_changes: Changes {} }
+  expect told == summary(recalculation.recalculate(given.plan, unasked, given.as_of)).sentences
 }
 
 test "each passage has its topic" (seed: u64) {

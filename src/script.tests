@@ -48,6 +48,8 @@ fn summary(given: Case, found: Recalculation) -> List<Line> {
   [
     "Your pension has been worked out again from your corrected service record.",
     "These figures are as of {given.as_of}.",
+    when(has_new_lump_sum(given), "They include your new choice of lump sum."),
+    when(has_new_survivor(given), "They include your new choice of pension for your survivor."),
     when(arrears_paid > 0, "The plan has already paid you ${arrears_paid} in arrears."),
     when(owed > 0, "The plan owes you ${owed}."),
     when(0 < interest <= owed, "That includes interest of ${interest}."),
@@ -180,10 +182,28 @@ fn takes_cash(choice: LumpSum) -> Bool {
   choice is :cash(cash) and cash > 0 or choice is :percent(percent) and percent > 0
 }
 
+fn asks_for_other_lump_sum(given: Case) -> Bool {
+  original = given.record.original_choices.lump_sum
+  wanted = given.record.requested_changes.lump_sum else original
+  wanted != original and (takes_cash(wanted) or takes_cash(original))
+}
+
+fn has_new_lump_sum(given: Case) -> Bool {
+  given.plan.may_reopen.lump_sum
+    and asks_for_other_lump_sum(given)
+    and model.figures(given)?.lump_sum_most is none
+}
+
+fn has_new_survivor(given: Case) -> Bool {
+  given.plan.may_reopen.survivor
+    and given.record.requested_changes.survivor is some(wanted)
+    and wanted != given.record.original_choices.survivor
+}
+
 fn lump_sum(given: Case, found: Recalculation) -> List<Line> {
   original = given.record.original_choices.lump_sum
   wanted = given.record.requested_changes.lump_sum else original
-  has_asked = wanted != original and (takes_cash(wanted) or takes_cash(original))
+  has_asked = asks_for_other_lump_sum(given)
   most = if has_asked { model.figures(given)?.lump_sum_most } else { none }
   choice = if given.plan.may_reopen.lump_sum and most is none { wanted } else { original }
   due = found.pension.lump_sum
