@@ -26,7 +26,7 @@
 12. Giving my old record never changes my corrected figures.
 13. Marking a payment as arrears, in place of a lump sum, never changes my pension or what I'm owed.
 14. Each payment is in exactly one account: its year's, the lump sum's or the arrears'.
-15. If I have a break in service, my summary says so.
+15. If I have a break in service, or a new choice is in force, my summary says so.
 
 ## Other rules
 - If the corrected pension is smaller, the overpayment is reported and bears no interest. Nothing

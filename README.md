@@ -90,6 +90,11 @@ hears the most that they could have asked for. In the JSON, `pension.choices` th
 `lump_sum_outcome` of `"above_limit"`, and a `lump_sum_most` of `{"percent": …}` or `{"cash": …}`,
 in the form of the request.
 
+If a choice is reopened, the summary says so straight after its date, with either or both of these:
+
+    They include your new choice of lump sum.
+    They include your new choice of pension for your survivor.
+
 ## The calculation
 1. Each slice earns final pay times its years of service, over its accrual. A part-time day counts
    in proportion to its hours.

@@ -47,6 +47,14 @@ pub fn summary(found: Recalculation) -> Passage {
     "Your pension has been worked out again from your corrected service record.",
     "These figures are as of {speech.date(found.as_of)}.",
   ]
+  if found.pension.choices.lump_sum_outcome is :reopened {
+    said.push("They include your new choice of lump sum.")
+  }
+
+  if found.pension.choices.survivor_outcome is :reopened {
+    said.push("They include your new choice of pension for your survivor.")
+  }
+
   if arrears_paid > 0 {
     said.push("The plan has already paid you {say(found, arrears_paid)} in arrears.")
   }
