@@ -742,6 +742,55 @@ test "a request that's above the limit isn't in the summary" with scenarios {
   })
 }
 
+// January's pension has been missed by then, and is thirty days late.
+const next_month = "2027-02-27"
+
+test "once the arrears are paid, a new shortfall earns interest" with scenarios {
+  with_tool(() => {
+    (piece, marked) = arrears_on(today, 7886.17)
+    for payment in [marked, marked.replace("arrears", "lump_sum")] {
+      expect figures(today, [(piece, payment)]).arrears is Arrears { owed: 0, .. }
+      expect figures(next_month, [(piece, payment)]).arrears
+        is Arrears { shortfall: -41.04, interest: 981.95, owed: 940.91, .. }
+      expect summary_of(next_month, [(piece, payment)])
+        .contains("That includes interest of three pounds and eight pence.")
+    }
+  })
+}
+
+test "a monthly payment never pays interest" with scenarios {
+  with_tool(() => {
+    (piece, marked) = arrears_on(today, 7886.17)
+    expect figures(next_month, [(piece, marked.replace(`, "kind": "arrears"`, ""))]).arrears
+      is Arrears { owed: 937.83, .. }
+  })
+}
+
+test "arrears may pay some of the interest, or all of it with some left over" with scenarios {
+  with_tool(() => {
+    expect figures(next_month, [arrears_on(today, 7000)]).arrears
+      is Arrears { interest: 981.95, owed: 1827.08, .. }
+    expect summary_of(next_month, [arrears_on(today, 7000)]).contains(
+      "That includes interest of eight hundred and eighty-nine pounds and twenty-five pence."
+    )
+
+    expect figures(next_month, [arrears_on(today, 8000)]).arrears
+      is Arrears { interest: 981.58, owed: 826.71, .. }
+    expect summary_of(next_month, [arrears_on(today, 8000)])
+      .contains("That includes interest of two pounds and seventy-one pence.")
+  })
+}
+
+test "the changes add up to what's owed after interest has been paid" with scenarios {
+  with_tool(() => {
+    found = figures(next_month, [at_fifteen_hours, arrears_on(today, 7886.17)])
+    steps = found.comparison else panic("the record has an old service")
+    expect steps.old.owed == 866.71
+    expect steps.corrections.map(made => made.change.owed) == [7998.22]
+    expect (steps.arrears_payments?.owed, found.arrears.owed) == (-7924.02, 940.91)
+  })
+}
+
 test "a file that can't be read exits with 2, and says where" with scenarios {
   with_tool(() => {
     expect run_command("x record --as-of 2027-01-08")
