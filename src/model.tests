@@ -107,7 +107,8 @@ pub fn figures(given: Case) -> Figures? {
     }
   }
 
-  var due: i128 = 0, paid: i128 = 0, accrued: i128 = 0, is_first_increase = true
+  var due: i128 = 0, paid: i128 = 0, accrued: i128 = 0, interest_paid: i128 = 0
+  var is_first_increase = true
   for date in Date { year: 2015, month: 1, day: 1 }.through(as_of) {
     if date > start and date.day == 1 and date.month == plan.increase_month {
       for index, slice in plan.slices {
@@ -134,13 +135,21 @@ pub fn figures(given: Case) -> Figures? {
       due += nearest(pensions.sum(), 12)
     }
 
+    var not_monthly: i128 = 0
     for payment in record.payments {
-      if payment.on == date { paid += payment.amount.units }
+      if payment.on != date { continue }
+      paid += payment.amount.units
+      if payment.kind is :lump_sum | :arrears { not_monthly += payment.amount.units }
     }
 
-    if due > paid and date < as_of {
+    ahead = paid - interest_paid - due
+    if ahead > 0 {
+      interest_paid += min(ahead, min(not_monthly, nearest(accrued, 365 * million) - interest_paid))
+    }
+
+    if ahead < 0 and date < as_of {
       rates = plan.interest_rates.filter(rate => rate.from <= date)
-      accrued += (due - paid) * rates[rates.size - 1].percent.units
+      accrued += -ahead * rates[rates.size - 1].percent.units
     }
   }
 

@@ -81,6 +81,32 @@ test "a retiree who was paid correctly is owed nothing" (seed: u64) {
   expect after is none | some(Arrears { shortfall: 0, interest: 0, owed: 0, .. })
 }
 
+// This doesn't go by the rule for paying interest. Interest is rounded once, so what was earned
+// earlier may tip it by a penny.
+test "a retiree who was paid all that was owed then earns interest as if they'd never been short" (
+  seed: u64,
+) {
+  var late = random_case(seed)
+  late.record.payments = []
+  found = tried(late) else return
+  paid_on = late.as_of
+  late.as_of = later(paid_on, 300)
+
+  var prompt = copy late
+  prompt.record.payments = found.arrears.installments.map(due => Payment {
+    on: due.on,
+    amount: due.amount,
+    kind: :arrears,
+  }) + [Payment { on: found.pension.start, amount: found.pension.lump_sum, kind: :lump_sum }]
+
+  expected = recalculate(prompt.plan, prompt.record, prompt.as_of).arrears.owed
+
+  for kind in [PaymentKind.arrears, :lump_sum] {
+    late.record.payments = [Payment { on: paid_on, amount: found.arrears.owed, kind }]
+    expect (recalculate(late.plan, late.record, late.as_of).arrears.owed - expected).abs() <= 0.01
+  }
+}
+
 test "a first month that's paid in the week before the second is refused until then" {
   plan = Plan { ..plan_of([plain_slice("2000-01-01")]), pay_day: 2 }
   start = day("2020-06-27")
