@@ -27,6 +27,7 @@
 13. Marking a payment as arrears, in place of a lump sum, never changes my pension or what I'm owed.
 14. Each payment is in exactly one account: its year's, the lump sum's or the arrears'.
 15. If I have a break in service, or a new choice is in force, my summary says so.
+16. Money that paid my interest never also counts as pension paid ahead.
 
 ## Other rules
 - If the corrected pension is smaller, the overpayment is reported and bears no interest. Nothing
@@ -42,7 +43,8 @@
 - A gap in the reductions or the interest rates isn't refused. A missing reduction is read from the
   line between its neighbors, and each rate runs on until the next, or for good if it's the last.
 - Each amount is rounded to the nearest penny where it's worked out, and a half rounds up. Later
-  steps use the rounded amount. Interest is rounded once, at the end.
+  steps use the rounded amount. Interest is rounded once, at the end, so paying it along the way
+  loses no fraction of a penny.
 - Age is counted in complete months, so starting a day before the normal age is a month early.
   Someone born on February 29 has their birthday on March 1 in other years.
 - Between two rows of a table of reductions, the percent lies on a straight line, which starts from
@@ -61,8 +63,9 @@
 - A day's interest is 1/365 of the yearly rate, even in a leap year. The day of the calculation
   earns none.
 - The lump sum, the pension and any payments of arrears share one balance, so too much of one offsets
-  too little of another. Interest that was earned during a shortfall is set against any later
-  overpayment.
+  too little of another. Interest that's still unpaid is set against any overpayment in what's owed.
+- Only the summary sets unpaid interest apart. The passage on how the payments add up gives all that
+  was paid, and all the interest that was earned.
 - A table needs only the rows that the case uses. A slice without service needs none, and isn't
   mentioned in the explanation, which calls the other slices parts and numbers them from one.
 - A lump sum of zero cash or zero percent is the same choice as `"no_cash"`, and is reported as that.

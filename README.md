@@ -103,7 +103,8 @@ If a choice is reopened, the summary says so straight after its date, with eithe
    Every slice gives up the same fraction, at its own cash factor.
 4. Each year, the slice and its survivor's share rise by that slice's increase.
 5. The lump sum is due on the first day, and a twelfth of the yearly pension is due each month.
-6. Each day that ends with more due than paid earns simple interest on the difference.
+6. Each day that ends with more due than paid earns simple interest on the difference. That leaves
+   out any money that went to pay interest.
 
 [NOTES.md](NOTES.md) has the finer rules, and what was decided where the specification is silent.
 
@@ -123,6 +124,25 @@ There may be several. Each counts toward the total paid, the shortfall, the inte
 but it's in no year's account, nor the lump sum's. Their sum is `arrears.arrears_paid`, in the JSON
 and in a caller's result. The retiree hears what they were paid apart from arrears, then the arrears,
 and then what that leaves. Like a lump sum, such a payment may be in the seven days before a pay day.
+
+When a day ends with the retiree ahead, that day's lump sums and payments of arrears go to pay
+interest. The sum that goes is the least of these:
+- how far they're ahead
+- that day's payments of those two kinds
+- the interest earned before that day, to the nearest penny, less any already paid.
+
+From then on, that sum doesn't count toward being ahead or short, so a month that's missed later earns
+interest of its own. Monthly payments never pay interest, and unpaid interest earns none.
+
+| In `arrears` | Meaning |
+|-|-|
+| `shortfall` | All that was due, less all that was paid |
+| `interest` | All that was earned, whether or not it has been paid |
+| `interest_paid` | What has gone to pay it, counting the day of the calculation |
+| `owed` | `shortfall` plus `interest` |
+
+The summary's "That includes interest of …" gives only the unpaid interest. It's left out if that's
+zero, or more than what's owed.
 
 ## What was wrong, and what it's worth
 Say that the example's part-time years were first recorded at 15 hours. Add this to its record:
@@ -208,7 +228,9 @@ accepts:
   slices paid at that time, less the first month's days before the start.
 - **Interest.** It's earned on each day's shortfall, at the latest rate that had begun by that day,
   and every day with a shortfall has such a rate. The shortfall is the pension and lump sum due by
-  then, less all that was paid. So money that was paid as interest also offsets any later shortfall.
+  then, less all that was paid, apart from what had gone to pay interest.
+- **Interest paid.** Each day's is the least of the three sums above. In all, it's never more than
+  the interest that was earned, or than the lump sums and payments of arrears.
 - **Arrears.** What's owed is the lump sum and the installments, less all the payments, plus interest
   that's never negative.
 - **Accounts.** Each payment is counted in just one account, by its kind: its own year's, the lump

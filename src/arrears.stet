@@ -20,7 +20,10 @@ pub data Arrears is Json {
   total: Account,
   // What was due less what was paid. It's negative if too much was paid.
   shortfall: Money,
+  // All that was earned, whether or not it has been paid.
   interest: Amount,
+  // What went to pay it, out of the lump sums and the payments of arrears.
+  interest_paid: Amount = 0,
   // `shortfall` plus `interest`. It's negative if the retiree is still ahead.
   owed: Money,
 }
@@ -34,6 +37,8 @@ pub fn Arrears.paid_apart_from_arrears(self) -> Amount { @total.paid - @arrears_
 // What was due less those payments. It's negative if they came to too much.
 pub fn Arrears.shortfall_apart_from_arrears(self) -> Money { @shortfall + @arrears_paid }
 
+pub fn Arrears.unpaid_interest(self) -> Amount { @interest - @interest_paid }
+
 pub spec fn keeps_the_rules(
   arrears: Arrears,
   plan: Plan,
@@ -46,6 +51,7 @@ pub spec fn keeps_the_rules(
     and is_itemized(arrears, payments)
     and counts_all_once(arrears)
     and has_interest_on_shortfall(arrears, pension, payments, plan, as_of)
+    and pays_interest_from_one_offs(arrears)
     and are_the_installments(arrears.installments, pension, plan.pay_day, as_of)
 }
 
@@ -95,7 +101,8 @@ spec fn total_in(year: Int, entries: [Entry]) -> Int {
   entries.sum(entry => if entry.on.year == year { entry.amount.units } else { 0 })
 }
 
-// Whether the interest is on the lump sum and the installments, less the payments of every kind.
+// Whether the interest is on the lump sum and the installments, less the payments of every kind,
+// and only lump sums and payments of arrears went to pay it.
 spec fn has_interest_on_shortfall(
   arrears: Arrears,
   pension: Pension,
@@ -105,7 +112,23 @@ spec fn has_interest_on_shortfall(
 ) -> Bool {
   due = arrears.installments + [Entry { on: pension.start, amount: pension.lump_sum }]
   paid = payments.map(payment => Entry { on: payment.on, amount: payment.amount })
-  interest.is_interest_on(arrears.interest, due, paid, plan.interest_rates, as_of)
+  one_off = one_offs(payments)
+  interest.is_interest_on(
+    arrears.interest, arrears.interest_paid, due, paid, one_off, plan.interest_rates, as_of,
+  )
+}
+
+// The lump sums and the payments of arrears.
+pub spec fn one_offs(payments: [Payment]) -> [Entry] {
+  payments
+    .filter(payment => payment.kind != :pension)
+    .map(payment => Entry { on: payment.on, amount: payment.amount })
+}
+
+// Whether no more interest was paid than was earned, or than the lump sums and the arrears came to.
+spec fn pays_interest_from_one_offs(arrears: Arrears) -> Bool {
+  arrears.interest_paid <= arrears.interest
+    and arrears.interest_paid.units <= arrears.lump_sum.paid.units + arrears.arrears_paid.units
 }
 
 // Whether there's one installment for each month whose pay day has come, and no other.
@@ -159,7 +182,10 @@ pub fn work_out(plan: Plan, pension: Pension, payments: [Payment], as_of: Date) 
   due = installments + [Entry { on: pension.start, amount: pension.lump_sum }]
   paid = payments.map(payment => Entry { on: payment.on, amount: payment.amount })
   total = Account { due: sum_of(due), paid: sum_of(paid) }
-  accrued = interest.on_shortfall(due, paid, plan.interest_rates, as_of)
+  one_off = payments
+    .filter(payment => payment.kind != :pension)
+    .map(payment => Entry { on: payment.on, amount: payment.amount })
+  accrued = interest.on_shortfall(due, paid, one_off, plan.interest_rates, as_of)
 
   monthly_payments = paid_as(:pension, payments)
   years = by_year(installments, monthly_payments)
@@ -169,12 +195,13 @@ pub fn work_out(plan: Plan, pension: Pension, payments: [Payment], as_of: Date) 
   Arrears {
     years,
     installments,
-    lump_sum: Account { due: pension.lump_sum, paid: sum_of(paid_as(:lump_sum, payments)) },
-    arrears_paid: sum_of(paid_as(:arrears, payments)),
+    lump_sum: Account { due: pension.lump_sum, paid: total_paid_as(:lump_sum, payments) },
+    arrears_paid: total_paid_as(:arrears, payments),
     total,
     shortfall: total.due - total.paid,
-    interest: accrued,
-    owed: money.add(total.due, accrued) - total.paid,
+    interest: accrued.earned,
+    interest_paid: accrued.paid,
+    owed: money.add(total.due, accrued.earned) - total.paid,
   }
 }
 
@@ -195,6 +222,9 @@ proof fn kinds_add_up(payments: [Payment]) {
   claim payments.sum(payment => payment.amount.units)
     == payments.filter(payment => payment.kind == :pension).sum(payment => payment.amount.units)
       + payments.filter(payment => payment.kind == :lump_sum).sum(payment => payment.amount.units)
+      + payments.filter(payment => payment.kind == :arrears).sum(payment => payment.amount.units)
+  claim one_offs(payments).sum(entry => entry.amount.units)
+    == payments.filter(payment => payment.kind == :lump_sum).sum(payment => payment.amount.units)
       + payments.filter(payment => payment.kind == :arrears).sum(payment => payment.amount.units)
 }
 
@@ -252,6 +282,15 @@ fn paid_as(kind: PaymentKind, payments: [Payment]) -> List<Entry> {
   payments
     .filter(payment => payment.kind == kind)
     .map(payment => Entry { on: payment.on, amount: payment.amount })
+}
+
+fn total_paid_as(kind: PaymentKind, payments: [Payment]) -> Amount {
+  claim if succeeds {
+    result.units
+      == payments.filter(payment => payment.kind == kind).sum(payment => payment.amount.units)
+  }
+
+  sum_of(paid_as(kind, payments))
 }
 
 fn sum_of(entries: [Entry]) -> Amount {

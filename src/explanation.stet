@@ -42,7 +42,8 @@ pub fn text(passages: [Passage]) -> Text {
 }
 
 pub fn summary(found: Recalculation) -> Passage {
-  Arrears { owed, shortfall, interest, arrears_paid, .. } = found.arrears
+  Arrears { owed, arrears_paid, .. } = found.arrears
+  interest = found.arrears.unpaid_interest()
   var said: List<Text> = [
     "Your pension has been worked out again from your corrected service record.",
     "These figures are as of {speech.date(found.as_of)}.",
@@ -61,7 +62,7 @@ pub fn summary(found: Recalculation) -> Passage {
 
   if owed > 0 {
     said.push("The plan owes you {say(found, owed)}.")
-    if interest > 0 and shortfall >= 0 {
+    if 0 < interest <= owed {
       said.push("That includes interest of {say(found, interest)}.")
     }
   } else if owed < 0 {

@@ -4,12 +4,16 @@ import ./samples { day }
 fn entry(on: Str, amount: Amount) -> Entry { Entry { on: day(on), amount } }
 
 // 10,000 earns 1 a day in January 2020, and 2 a day from then on.
-fn interest_by(as_of: Str, due: [Entry], paid: [Entry]) -> Amount {
+fn worked_out(as_of: Str, due: [Entry], monthly: [Entry], one_off: [Entry]) -> Interest {
   rates: InterestRates = [
     InterestRate { from: day("2020-01-01"), percent: 3.65 },
     InterestRate { from: day("2020-02-01"), percent: 7.3 },
   ]
-  on_shortfall(due, paid, rates, day(as_of))
+  on_shortfall(due, monthly + one_off, one_off, rates, day(as_of))
+}
+
+fn interest_by(as_of: Str, due: [Entry], paid: [Entry]) -> Amount {
+  worked_out(as_of, due, paid, []).earned
 }
 
 test "each day earns the rate that was in force" {
@@ -33,4 +37,30 @@ test "a rate is needed only for the days with a shortfall" {
   early = [entry("2019-12-31", 100)]
   expect interest_by("2021-01-01", early, early) == 0
   expect interest_by("2021-01-01", early, []) fails Refusal.no_interest_rate(day("2019-12-31"))
+}
+
+// 10,000 has earned 10 by January 11, when a monthly payment and a one-off one both come.
+fn interest_paid_by(monthly: Amount, one_off: Amount) -> Amount {
+  due = [entry("2020-01-01", 10_000)]
+  worked_out("2020-01-11", due, [entry("2020-01-11", monthly)], [entry("2020-01-11", one_off)]).paid
+}
+
+test interest_paid_by {
+  0, 10_000    => 0
+  0, 10_000.01 => 0.01
+  0, 10_010.01 => 10
+  10_020, 3    => 3
+  10_020, 0    => 0
+}
+
+test "a one-off payment pays interest only on its own day" {
+  due = [entry("2020-01-01", 10_000)]
+  expect worked_out("2020-01-31", due, [entry("2020-01-21", 6000)], [entry("2020-01-11", 5000)])
+    == Interest { earned: 15, paid: 0 }
+}
+
+test "no interest is paid twice, and paid interest doesn't cover what falls due later" {
+  due = [entry("2020-01-01", 10_000), entry("2020-01-21", 10_002)]
+  one_off = [entry("2020-01-11", 10_004), entry("2020-01-12", 8)]
+  expect worked_out("2020-01-31", due, [], one_off) == Interest { earned: 20, paid: 10 }
 }

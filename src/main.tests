@@ -749,9 +749,10 @@ test "once the arrears are paid, a new shortfall earns interest" with scenarios 
   with_tool(() => {
     (piece, marked) = arrears_on(today, 7886.17)
     for payment in [marked, marked.replace("arrears", "lump_sum")] {
-      expect figures(today, [(piece, payment)]).arrears is Arrears { owed: 0, .. }
+      expect figures(today, [(piece, payment)]).arrears
+        is Arrears { interest_paid: 978.87, owed: 0, .. }
       expect figures(next_month, [(piece, payment)]).arrears
-        is Arrears { shortfall: -41.04, interest: 981.95, owed: 940.91, .. }
+        is Arrears { shortfall: -41.04, interest: 981.95, interest_paid: 978.87, owed: 940.91, .. }
       expect summary_of(next_month, [(piece, payment)])
         .contains("That includes interest of three pounds and eight pence.")
     }
@@ -762,22 +763,30 @@ test "a monthly payment never pays interest" with scenarios {
   with_tool(() => {
     (piece, marked) = arrears_on(today, 7886.17)
     expect figures(next_month, [(piece, marked.replace(`, "kind": "arrears"`, ""))]).arrears
-      is Arrears { owed: 937.83, .. }
+      is Arrears { interest_paid: 0, owed: 937.83, .. }
   })
 }
 
 test "arrears may pay some of the interest, or all of it with some left over" with scenarios {
   with_tool(() => {
     expect figures(next_month, [arrears_on(today, 7000)]).arrears
-      is Arrears { interest: 981.95, owed: 1827.08, .. }
+      is Arrears { interest: 981.95, interest_paid: 92.7, owed: 1827.08, .. }
     expect summary_of(next_month, [arrears_on(today, 7000)]).contains(
       "That includes interest of eight hundred and eighty-nine pounds and twenty-five pence."
     )
 
     expect figures(next_month, [arrears_on(today, 8000)]).arrears
-      is Arrears { interest: 981.58, owed: 826.71, .. }
+      is Arrears { interest: 981.58, interest_paid: 978.87, owed: 826.71, .. }
     expect summary_of(next_month, [arrears_on(today, 8000)])
       .contains("That includes interest of two pounds and seventy-one pence.")
+  })
+}
+
+test "the example has paid no interest, and can be read without `interest_paid`" with scenarios {
+  with_tool(() => {
+    expect printed_json([]).contains(`"interest":978.87,"interest_paid":0.00,`)
+    saved = printed_json([]).replace(`"interest_paid":0.00,`, "")
+    expect json.decode<Recalculation>(saved) == figures(today, [])
   })
 }
 

@@ -17,6 +17,7 @@ pub data Figures {
   lump_sum_most: LumpSum?,
   due: i128,
   interest: i128,
+  interest_paid: i128,
   owed: i128,
 }
 
@@ -164,6 +165,7 @@ pub fn figures(given: Case) -> Figures? {
     lump_sum_most,
     due,
     interest,
+    interest_paid,
     owed: due - paid + interest,
   }
 }

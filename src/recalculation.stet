@@ -3,6 +3,7 @@ import json { Json }
 import time { Date }
 import ./arrears { Arrears }
 import ./comparison { Comparison }
+import ./interest { Entry }
 import ./money { Amount, Currency }
 import ./pension { Pension }
 import ./plan { Plan }
@@ -126,4 +127,23 @@ pub proof fn marking_is_harmless(
       and recalculate(plan, marked, as_of).arrears.owed
         == recalculate(plan, record, as_of).arrears.owed
   }
+
+  same_one_offs(marked.payments, record.payments)
+  prove marked.payments.map(payment => Entry { on: payment.on, amount: payment.amount })
+    == record.payments.map(payment => Entry { on: payment.on, amount: payment.amount })
+  prove marked.payments.sum(payment => payment.amount.units)
+    == record.payments.sum(payment => payment.amount.units)
+}
+
+proof fn same_one_offs(a: [Payment], b: [Payment]) {
+  require a.size == b.size
+  require every at in 0..a.size {
+    a[at].on == b[at].on
+      and a[at].amount == b[at].amount
+      and (a[at].kind == :pension) == (b[at].kind == :pension)
+  }
+
+  claim arrears.one_offs(a) == arrears.one_offs(b)
+
+  if a.size > 0 { same_one_offs(a[..a.size - 1], b[..b.size - 1]) }
 }

@@ -26,6 +26,7 @@ fn figures_of(found: Recalculation) -> Figures {
     lump_sum_most: found.pension.choices.lump_sum_most,
     due: found.arrears.total.due.units,
     interest: found.arrears.interest.units,
+    interest_paid: found.arrears.interest_paid.units,
     owed: found.arrears.owed.units,
   }
 }

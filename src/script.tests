@@ -42,7 +42,7 @@ fn paid_as(kind: PaymentKind, given: Case) -> Money {
 fn summary(given: Case, found: Recalculation) -> List<Line> {
   arrears_paid = paid_as(:arrears, given)
   owed = found.arrears.owed
-  interest = found.arrears.interest
+  interest = found.arrears.interest - found.arrears.interest_paid
   breaks = model.breaks_in(given)
   missing = counted(breaks.sum(), "day")
   [
