@@ -800,6 +800,23 @@ test "the changes add up to what's owed after interest has been paid" with scena
   })
 }
 
+test "months in a row at the same hours are told as one spell, but listed apart" with scenarios {
+  with_tool(() => {
+    months = day("1995-09-01")
+      .year_month()
+      .through(day("2006-08-31").year_month())
+      .map(month => Spell { from: month.first_day(), to: month.last_day(), hours: 22.5 })
+    for spells in [months, months.reversed(), months.sorted_by(each => each.from.month)] {
+      expect run_changed(today, [part_time_as(spells)])
+        == CommandResult { stdout: example_explanation }
+
+      // The second and third slices each begin partway through a month.
+      slices = figures(today, [part_time_as(spells)]).pension.slices
+      expect slices.map(part => part.earning.service.size) == [21, 97, 18]
+    }
+  })
+}
+
 test "a file that can't be read exits with 2, and says where" with scenarios {
   with_tool(() => {
     expect run_command("x record --as-of 2027-01-08")
