@@ -1,7 +1,7 @@
 import random
 import ./model
 import ./plan { CashFactor, InterestRate, MayReopen, Slice }
-import ./random_cases { Case, later, random_case_with_old_service }
+import ./random_cases { Case, later, random_case_with_old_service, recut }
 import ./recalculation { Recalculation }
 import ./record { Choices, Payment, Spell }
 import ./samples { day, plain_record, plain_slice, plan_of, spell }
@@ -110,19 +110,6 @@ test "a case that's refused without its old service is refused for the same reas
 
   given.record.service.push(spell("2009-12-31", "2009-12-31", 1))
   expect recalculated(given) fails Refusal.service_before_plan(day("2009-12-31"))
-}
-
-// Cuts each spell in two where it can, and shuffles them.
-fn recut(spells: [Spell], edit rng: random.Rng) -> List<Spell> {
-  var parts = List<Spell>()
-  for whole in spells {
-    cut = later(whole.from, rng.below(whole.days()))
-    parts.push(Spell { ..whole, to: cut })
-    if cut < whole.to { parts.push(Spell { ..whole, from: later(cut, 1) }) }
-  }
-
-  rng.shuffle(edit parts)
-  parts
 }
 
 test "how either record's spells are cut or ordered changes no comparison" (seed: u64) {

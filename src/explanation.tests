@@ -1,8 +1,9 @@
+import random
 import ./listener { Heard, digits, hear, write_down }
 import ./money { Currency, Money, Percent }
 import ./number_words { Count }
 import ./plan { CashFactor, EarlyReduction, Slice }
-import ./random_cases { Case, random_case, random_case_with_old_service }
+import ./random_cases { Case, random_case, random_case_with_old_service, recut }
 import ./record { Changes, Choices, Hours, LumpSum, Payment, PaymentKind, Record, Spell }
 import ./samples { day, plain_record, plain_slice, plan_of, spell }
 import ./script
@@ -142,6 +143,18 @@ test "a listener who adds the changes to the old record gets the summary's figur
       + sum_heard(changes, "in your favor", currency)
       - sum_heard(changes, "in the plan's favor", currency)
     == sum_heard(first, "owes you", currency) - sum_heard(first, "overpaid by", currency)
+}
+
+// This goes by the words alone, so it holds whatever the script takes a spell to be.
+test "how either record's spells are cut or ordered changes nothing that's heard" (seed: u64) {
+  before = with_old_service(seed) else return
+  var given = random_case_with_old_service(seed), rng = random.new(seed)
+  for _ in 0..3 {
+    given.record.service = recut(given.record.service, edit rng)
+    given.record.old_service = recut(given.record.old_service else [], edit rng)
+    after = recalculation.recalculate(given.plan, given.record, given.as_of)
+    expect explain(after) == explain(before)
+  }
 }
 
 // The owner worded the sentence about the plan's favor, which has a word more than the others may.

@@ -5,7 +5,7 @@ import ./mistakes { Mistake }
 import ./money { Money }
 import ./plan { Plan, Slice }
 import ./random_cases { Case, later }
-import ./record { Changes, LumpSum, Payment, Spell, WeeklyHours }
+import ./record { Changes, Hours, LumpSum, Payment, Spell, WeeklyHours }
 
 pub data Figures {
   days: List<Int>,
@@ -185,6 +185,17 @@ pub fn breaks_in(given: Case) -> List<Int> {
   first = is_worked.find(true) else return []
   last = is_worked.find_last_where(worked => worked) else first
   is_worked[first..last].chunks_by(worked => worked).filter(run => not run[0]).map(run => run.size)
+}
+
+// Each longest run of days that were worked at the same hours, in the slice that begins on `from`.
+pub fn runs_in(given: Case, from: Date) -> List<Spell> {
+  end = given.plan.slices.first_where(slice => slice.from > from)?.from
+    else given.record.pension_start
+  days = working_days(given).filter(date => from <= date < end)
+  days.chunks_by(date => hours_on(given.record.service, date)).filter_map(run => {
+    hours = try Hours.of(hours_on(given.record.service, run[0]))
+    Spell { from: run[0], to: run[run.size - 1], hours }
+  })
 }
 
 pub fn mistakes_in(given: Case) -> List<Mistake> {

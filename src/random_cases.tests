@@ -104,6 +104,19 @@ pub fn random_case_with_old_service(seed: u64) -> Case {
   given
 }
 
+// Cuts each spell in two where it can, and shuffles them.
+pub fn recut(spells: [Spell], edit rng: Rng) -> List<Spell> {
+  var parts = List<Spell>()
+  for whole in spells {
+    cut = later(whole.from, rng.below(whole.days()))
+    parts.push(Spell { ..whole, to: cut })
+    if cut < whole.to { parts.push(Spell { ..whole, from: later(cut, 1) }) }
+  }
+
+  rng.shuffle(edit parts)
+  parts
+}
+
 fn random_plan(edit rng: Rng) -> Plan {
   var slices = List<Slice>(), from = day("2010-01-01")
   for _ in 0..=rng.below(4) {

@@ -261,7 +261,7 @@ fn overview(given: Case, parts: Int) -> List<Line> {
 fn one_part(given: Case, part: SlicePension, number: Int) -> List<Line> {
   earning = part.earning
   var lines: List<Line> = ["Here is part {number}."]
-  for spell in earning.service {
+  for spell in model.runs_in(given, part.from) {
     is_part_time = spell.hours < given.record.full_time_hours
     lines.append([
       "You worked from {spell.from} to {spell.to}.",
