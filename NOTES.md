@@ -28,6 +28,7 @@
 14. Each payment is in exactly one account: its year's, the lump sum's or the arrears'.
 15. If I have a break in service, or a new choice is in force, my summary says so.
 16. Money that paid my interest never also counts as pension paid ahead.
+17. How my spells are cut or ordered never changes what I hear.
 
 ## Other rules
 - If the corrected pension is smaller, the overpayment is reported and bears no interest. Nothing

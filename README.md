@@ -74,6 +74,9 @@ be real, so the case is still worked out, and the summary ends like this:
 
 Days that are missing at either end of the service go unnoticed.
 
+Spells may be cut anywhere, and come in any order. Within each part of the pension, the retiree hears
+days in a row at the same hours as one spell. The JSON keeps them apart.
+
 A doubtful payment would lower what's owed, so a case is refused for any of these:
 - A payment that's dated more than 31 days before the pension's start, or after the calculation.
 - Two payments with the same date, amount and kind. If both were really received, enter them as one

@@ -12,6 +12,7 @@ import ./number_words
 import ./pension { SlicePension }
 import ./recalculation { Recalculation }
 import ./record { WeeklyHours }
+import ./service
 import ./speech
 
 pub type Topic = summary | comparison | arrears | lump_sum | survivor | slices | slice | years
@@ -296,7 +297,7 @@ fn about_parts(found: Recalculation, count: Size) -> Passage {
 fn about_part(found: Recalculation, part: SlicePension, number: Size) -> Passage {
   earning = part.earning
   var said: List<Text> = ["Here is part {number_words.text(number)}."]
-  for spell in earning.service {
+  for spell in service.joined(earning.service) {
     said.push("You worked from {speech.date(spell.from)} to {speech.date(spell.to)}.")
     said.push(
       if spell.hours == found.full_time_hours {

@@ -124,6 +124,22 @@ fn part_in_slice(slices: Slices, index: Size, spell: Spell) -> Spell? {
   Spell { ..spell, from: Date.from_day_number(first), to: Date.from_day_number(last) }
 }
 
+// Makes one spell of each longest run of days at the same hours. The spells are oldest first.
+pub fn joined(spells: [Spell]) -> List<Spell> {
+  var runs = List<Spell>()
+  for spell in spells {
+    if runs.last() is some(run)
+        and run.hours == spell.hours
+        and time.days_between(run.to, spell.from) == 1 {
+      runs[runs.size - 1] = Spell { ..run, to: spell.to }
+    } else {
+      runs.push(spell)
+    }
+  }
+
+  runs
+}
+
 // Returns how many days each break between the spells has. The spells are oldest first.
 pub fn breaks(spells: [Spell]) -> List<Size> {
   var found = List<Size>()
