@@ -817,6 +817,24 @@ test "months in a row at the same hours are told as one spell, but listed apart"
   })
 }
 
+const mistyped_request: Edit = (`"survivor": "enhanced"`, `"survivor": "Standard"`)
+const mistyped_original: Edit = (`"survivor": "standard"`, `"survivor": "standrd"`)
+
+test "a mistyped request is refused, though the plan wouldn't grant it" with scenarios {
+  with_tool(() => {
+    expect run_changed(today, [mistyped_request])
+      == refused(`the plan has no survivor option named "Standard"`)
+  })
+}
+
+test "a mistyped original option is refused, whatever is requested" with scenarios {
+  with_tool(() => {
+    for_original = refused(`the plan has no survivor option named "standrd"`)
+    expect run_changed(today, [reopening_both, mistyped_original]) == for_original
+    expect run_changed(today, [reopening_both, mistyped_original, mistyped_request]) == for_original
+  })
+}
+
 test "a file that can't be read exits with 2, and says where" with scenarios {
   with_tool(() => {
     expect run_command("x record --as-of 2027-01-08")
