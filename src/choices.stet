@@ -60,6 +60,16 @@ pub spec fn follows_the_plan(
     and plan.survivor_options.has(settled.survivor)
 }
 
+// Whether the plan has each survivor option that the record names, in force or not.
+pub spec fn names_real_options(record: Record, plan: Plan) -> Bool {
+  offers(plan, record.original_choices.survivor)
+    and if record.requested_changes.survivor is some(wanted) { offers(plan, wanted) } else { true }
+}
+
+spec fn offers(plan: Plan, name: Str) -> Bool {
+  plan.survivor_options.any(option => option.name == name)
+}
+
 // Whether each outcome, which the retiree is told, is what really became of that choice.
 pub spec fn reports_truly(settled: Settled, plan: Plan, record: Record) -> Bool {
   original = record.original_choices
@@ -106,7 +116,8 @@ pub fn settle(plan: Plan, record: Record, earnings: [Earning]) -> Settled {
   require earnings.size == plan.slices.size
   claim if succeeds {
     pensions = before_cash(earnings, result.survivor)
-    follows_the_plan(result, plan, record, pensions)
+    names_real_options(record, plan)
+      and follows_the_plan(result, plan, record, pensions)
       and reports_truly(result, plan, record)
       and gives_the_most(result, plan, record, pensions)
   }

@@ -113,6 +113,7 @@ pub spec fn keeps_the_rules(pension: Pension, plan: Plan, record: Record, as_of:
         and has_own_increases(part, plan.slices[index], timing)
     })
     and adds_up(pension)
+    and choices.names_real_options(record, plan)
     and choices.follows_the_plan(pension.choices, plan, record, before_cash)
     and choices.reports_truly(pension.choices, plan, record)
     and choices.gives_the_most(pension.choices, plan, record, before_cash)

@@ -103,15 +103,23 @@ test "a rate of interest is never carried back before its date" (seed: u64) {
   expect_refused_if(is_needed, lacking, :no_interest_rate(first_short), before)
 }
 
-test "another survivor option is never used" (seed: u64) {
+test "each survivor option that the record names is needed, and no other" (seed: u64) {
   given = random_case(seed)
   before = recalculated(given) catch _ { return }
   for missing in given.plan.survivor_options {
     var lacking = copy given
     lacking.plan.survivor_options = given.plan.survivor_options.filter(option => option != missing)
-    is_needed = missing == before.pension.choices.survivor
+    is_needed = missing.name == given.record.original_choices.survivor
+      or missing.name == given.record.requested_changes.survivor
     expect_refused_if(is_needed, lacking, :no_survivor_option(missing.name), before)
   }
+}
+
+test "if the plan lacks both survivor options, the original is named" (seed: u64) {
+  var given = random_case(seed)
+  given.plan.survivor_options = []
+  original = given.record.original_choices.survivor
+  expect recalculated(given) fails Refusal.no_survivor_option(original)
 }
 
 test "a payment may be dated on the day of the calculation unless it's early, and no later" (
