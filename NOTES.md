@@ -67,8 +67,8 @@
   too little of another. Interest that's still unpaid is set against any overpayment in what's owed.
 - Only the summary sets unpaid interest apart. The passage on how the payments add up gives all that
   was paid, and all the interest that was earned.
-- A table needs only the rows that the case uses. A slice without service needs none, and isn't
-  mentioned in the explanation, which calls the other slices parts and numbers them from one.
+- A table needs only the rows that the case uses or names. A slice without service needs none, and
+  isn't mentioned in the explanation, which calls the other slices parts and numbers them from one.
 - A lump sum of zero cash or zero percent is the same choice as `"no_cash"`, and is reported as that.
   Two survivor options are different choices if their names differ, even on the same terms.
 - Asking for the choice that was already made isn't a change, even if it's above the limit. A change
@@ -83,8 +83,8 @@
   first slice or not before the pension's start, or if the start or a payment is after the date of
   the calculation.
 - Each step from the old record to the corrected one is a whole case on the original choices. So it
-  may need a row that the corrected case doesn't, such as the original survivor option, and the
-  original cash has to be affordable at every step, even if the lump sum is reopened.
+  may need a row that the corrected case doesn't, such as a cash factor for the original lump sum,
+  and the original cash has to be affordable at every step, even if the lump sum is reopened.
 - The old figures, the corrections and the new choices are all worked without the payments of
   arrears. So they may need an interest rate for a day that those payments covered. If the step for
   the new choices or for the arrears fails, the refusal names the old service, and no correction.

@@ -93,6 +93,9 @@ hears the most that they could have asked for. In the JSON, `pension.choices` th
 `lump_sum_outcome` of `"above_limit"`, and a `lump_sum_most` of `{"percent": …}` or `{"cash": …}`,
 in the form of the request.
 
+A case is refused if the plan lacks its original or its requested survivor option, whether or not that
+option would be in force. Names have to match exactly. If it lacks both, the original is named.
+
 If a choice is reopened, the summary says so straight after its date, with either or both of these:
 
     They include your new choice of lump sum.
@@ -212,7 +215,8 @@ accepts:
   reduction is read from its own table, and there's none from its normal age on.
 - **Choices.** The choices in force are the original ones, unless a change is requested and the plan
   allows it. Where the lump sum may be reopened, a new one is granted just when it's within the
-  limit. Each choice is rightly marked as unchanged, reopened, denied or above the limit.
+  limit. Each choice is rightly marked as unchanged, reopened, denied or above the limit. The plan
+  has each survivor option that the record names.
 - **The most that may be asked for.** This figure is given just when a request for a lump sum is
   marked as above the limit. It's in cash or a percent, as the request was. It's exactly at the
   limit, measured with the survivor's option that's in force.

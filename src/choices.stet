@@ -124,9 +124,11 @@ pub fn settle(plan: Plan, record: Record, earnings: [Earning]) -> Settled {
 
   original = record.original_choices
   changes = record.requested_changes
-  (name, survivor_outcome) = decide(original.survivor, changes.survivor, plan.may_reopen.survivor)
-  survivor = plan.survivor_options.first_where(option => option.name == name)
-    else fail Refusal.no_survivor_option(name)
+  (survivor, survivor_outcome) = decide(
+    option_named(original.survivor, plan),
+    changes.survivor.map(wanted => option_named(wanted, plan)),
+    plan.may_reopen.survivor,
+  )
 
   (chosen, lump_sum_outcome) = decide(
     normalized(original.lump_sum),
@@ -176,6 +178,11 @@ pub fn before_cash(earnings: [Earning], survivor: SurvivorOption) -> List<Amount
 
 pub fn after_survivor_cost(earned: Earning, survivor: SurvivorOption) -> Amount {
   earned.reduced - money.share(earned.reduced, survivor.cost)
+}
+
+fn option_named(name: Str, plan: Plan) -> SurvivorOption {
+  plan.survivor_options.first_where(option => option.name == name)
+    else fail Refusal.no_survivor_option(name)
 }
 
 // There are three ways to write that no cash is taken, and they're all one choice.

@@ -174,7 +174,7 @@ test "the original choices have to work at every step, even if they're then reop
   )
 
   given.record.original_choices = Choices { lump_sum: :no_cash, survivor: "withdrawn" }
-  expect fault_in_old(given) == :no_survivor_option("withdrawn")
+  expect recalculated(given) fails Refusal.no_survivor_option("withdrawn")
 }
 
 test "a rate of interest that's only needed without the arrears is never guessed" {
