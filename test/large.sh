@@ -34,6 +34,7 @@ awk 'BEGIN {
 grep -qxF 'That is one thousand pounds a month.' out
 grep -qxF 'So you were paid seventy-two thousand pounds too little.' out
 grep -qxF 'Here is part forty.' out
+grep -qF 'has forty-seven thousand nine hundred and ninety-nine breaks in service,' out
 
 # The same case, as if it had first been recorded without its first spell or its last.
 sed -e 's/.*"service": \[{[^}]*},//' -e 's/,{[^}]*}\], "original_choices".*//' record.json > spells
@@ -50,3 +51,10 @@ grep -qxF 'The plan has already paid you seventy-two thousand pounds in arrears.
 grep -qxF 'So you were paid seventy-two thousand pounds too little.' out
 grep -qxF 'That leaves nothing owed either way.' out
 grep -qxF 'Those figures leave out the arrears that you have already been paid.' out
+
+# With the pay day a day earlier, the payments are late. Two pounds of arrears a month pay all the
+# interest that they earn.
+sed 's/"pay_day": 28/"pay_day": 27/' plan.json > earlier.json
+sed 's/1, "kind"/2, "kind"/g' squared.json > ahead.json
+"$PROGRAM" earlier.json ahead.json --as-of 9999-12-31 --show json > out
+tr -d ' \n' < out | grep -q '"interest":\([1-9][0-9.]*\),"interest_paid":\1,'
