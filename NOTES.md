@@ -1,12 +1,11 @@
 # Notes
 
 ## Open questions
-- **Should payments of arrears be the comparison's last step?** The old figures and each
-  correction's worth leave them out, as the ticket on arrears asks. Alone, that would break rule 10:
-  once the example's 7,886.17 is paid, its changes would come to 7,886.17, though nothing is owed.
-  So the payments are a step of their own, `arrears_payments`, with two sentences that the ticket
-  doesn't give. The other way to keep rule 10 is to count them in every step, but then the retiree
-  hears that they were overpaid on the old record.
+- **Should arrears pay interest if a late monthly payment follows them?** Today they pay it only on
+  their own day, so they first cover any month that's outstanding. Pay the example's 7,901.31 of
+  arrears on 2027-01-28, and that month's 937.83 a day late. Nothing is owed, but only 56.18 of the
+  994.01 of interest counts as paid, and the rest counts as pension paid ahead. If February is then
+  missed, 937.83 is owed as of 2027-03-27. With January paid on time, it's 940.60.
 
 ## Rules that must always hold
 1. Each day that I worked counts in exactly one slice of my pension, and no other day counts.

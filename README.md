@@ -87,6 +87,9 @@ A doubtful payment would lower what's owed, so a case is refused for any of thes
 Other slips in the payments go unnoticed, such as a wrong amount, a missing line, or a wrong date
 that's within those limits.
 
+**A repayment can't be entered,** since no payment may be negative. A retiree who has paid back an
+overpayment goes on hearing that they were overpaid.
+
 Where the lump sum may be reopened, a request that's above the plan's limit, or for more than the
 whole pension buys, is denied. The original lump sum stands, the rest is worked out, and the retiree
 hears the most that they could have asked for. In the JSON, `pension.choices` then has a
@@ -199,6 +202,10 @@ hours. A day without service has zero hours, and a slice's boundary doesn't spli
 **The order of the steps affects each one's worth,** though not their total. For instance, interest
 runs only while the retiree is short, so a correction that just uses up an overpayment earns none.
 
+**Corrected monthly payments make the old record look overpaid.** Only payments of arrears are left
+out of `old`, so once the plan pays the higher pension, each month's extra counts as an overpayment
+there. The corrected figures aren't affected.
+
 The old spells are checked as the corrected ones are. If they fail, or a step can't be worked out,
 the case is refused. The message has the usual reason, the words "old service", and the correction's
 first day if its step failed. A caller gets those in `Refusal.old_service`.
@@ -282,14 +289,18 @@ The rest is only tested:
   is tested by examples, and so are the refusals that only a payment of arrears brings about.
 - **How two whole cases compare.** A request above the limit leaves every figure as it is without
   one, a case that asks for the most is accepted, and the order of the payments changes no figure.
+  Someone who is paid all that they're owed, as arrears or a lump sum, then earns interest as if
+  they'd never been short, to within a penny.
 - **The reason for a refusal.** A cash factor, a year's increase, a survivor option, the last
   reduction or the first interest rates are taken out of a valid case. It has to be refused for that
-  row if the pension needs it, and otherwise give the same figures. The dates that a doubtful
-  payment's refusal names are tested by examples.
+  row if the pension needs it or the record names it, and otherwise give the same figures. The dates
+  that a doubtful payment's refusal names are tested by examples.
 - **The whole explanation.** A separate listener turns its words back into digits, in the plan's
   currency. What it hears is compared with a script of every sentence that should be said, in order.
   It also adds up each part, the arrears and the changes from the words alone. That covers the two
   figures that are told apart from arrears, which aren't in the result. Service is told oldest first.
+  The script finds the breaks, the new choices and the spells to be told from the record itself.
+  Cutting and shuffling either record's spells changes no word.
 - **The command,** with its exit codes, a case with 6,000 years of payments, and one with 3,522
   corrections.
 - **Use from another project,** which adds the library, and runs the command's own source.
