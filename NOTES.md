@@ -1,12 +1,5 @@
 # Notes
 
-## Open questions
-- **Should arrears pay interest if a late monthly payment follows them?** Today they pay it only on
-  their own day, so they first cover any month that's outstanding. Pay the example's 7,901.31 of
-  arrears on 2027-01-28, and that month's 937.83 a day late. Nothing is owed, but only 56.18 of the
-  994.01 of interest counts as paid, and the rest counts as pension paid ahead. If February is then
-  missed, 937.83 is owed as of 2027-03-27. With January paid on time, it's 940.60.
-
 ## Rules that must always hold
 1. Each day that I worked counts in exactly one slice of my pension, and no other day counts.
 2. Each slice gets its own yearly increases, and never another slice's.
@@ -27,7 +20,8 @@
 14. Each payment is in exactly one account: its year's, the lump sum's or the arrears'.
 15. If I have a break in service, or a new choice is in force, my summary says so.
 16. Money that paid my interest never also counts as pension paid ahead.
-17. How my spells are cut or ordered never changes what I hear.
+17. How my spells are cut or ordered never changes my explanation. A refusal may still name a spell's
+    own date.
 
 ## Other rules
 - If the corrected pension is smaller, the overpayment is reported and bears no interest. Nothing

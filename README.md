@@ -143,6 +143,9 @@ interest. The sum that goes is the least of these:
 From then on, that sum doesn't count toward being ahead or short, so a month that's missed later earns
 interest of its own. Monthly payments never pay interest, and unpaid interest earns none.
 
+**Arrears pay interest only on their own day,** so they first cover any month that's outstanding. If
+that month's pension then comes late, it counts as pension paid ahead, and not as interest.
+
 | In `arrears` | Meaning |
 |-|-|
 | `shortfall` | All that was due, less all that was paid |
