@@ -613,6 +613,19 @@ test "the old record and its corrections leave out the arrears, which are the la
   })
 }
 
+test "new choices and arrears are steps even if there's no correction" with scenarios {
+  with_tool(() => {
+    changes = [first_recorded(example_spells(22.5)), arrears_on("2026-06-15", 1000)]
+    found = compared(changes + [reopening_both])
+    expect (found.old.owed, found.corrections.size) == (7886.17, 0)
+    expect (found.new_choices?.owed, found.arrears_payments?.owed) == (-5939.06, -1022.69)
+    expect figures(today, changes + [reopening_both]).arrears.owed == 924.42
+
+    expect compared(changes) == Comparison { ..found, new_choices: none }
+    expect figures(today, changes).arrears.owed == 6863.48
+  })
+}
+
 test "arrears may be paid in the week before a pay day, if they're marked" with scenarios {
   with_tool(() => {
     (piece, marked) = arrears_on("2027-01-25", 7886.17)
@@ -678,6 +691,56 @@ test "a break in service is told at the end of the summary" with scenarios {
     a_day: List<Edit> = [("2006-08-31", "2006-08-30")]
     expect figures(today, a_day).arrears.owed == 7880.28
     expect summary_of(today, a_day).ends_with(told_of("one break in service, of one day"))
+  })
+}
+
+test "a day that's missing between two spells at the same hours keeps them apart" with scenarios {
+  with_tool(() => {
+    changes = [
+      part_time_as([
+        spell("1995-09-01", "2000-06-14", 22.5),
+        spell("2000-06-16", "2006-08-31", 22.5),
+      ]),
+    ]
+    expect figures(today, changes).arrears.owed == 7879.91
+    expect summary_of(today, changes).ends_with(told_of("one break in service, of one day"))
+    expect run_changed(today, changes).stdout.contains("""
+      Here is part two.
+      You worked from the sixth of April nineteen ninety-seven to the fourteenth of June two thousand.
+      That was part time, at twenty-two point five hours a week.
+      You worked from the sixteenth of June two thousand to the fifth of April two thousand and five.
+      That was part time, at twenty-two point five hours a week.
+      This part covers
+      """)
+  })
+}
+
+test "a break across a slice's boundary is one break, and one correction" with scenarios {
+  with_tool(() => {
+    changes = [
+      part_time_as([
+        spell("1995-09-01", "1997-03-31", 22.5),
+        spell("1997-05-01", "2006-08-31", 22.5),
+      ]),
+      first_recorded(example_spells(22.5)),
+    ]
+    expect figures(today, changes).arrears.owed == 7709.24
+    expect summary_of(today, changes).ends_with(told_of("one break in service, of thirty days"))
+    expect compared(changes).corrections
+      == [correction("1997-04-01", "1997-04-30", 22.5, 0, change(-19.92, -12.44, -69.68, -176.93))]
+  })
+}
+
+test "a break that's only in the old service isn't told" with scenarios {
+  with_tool(() => {
+    var old_spells = example_spells(22.5)
+    old_spells[1].to = day("2005-08-31")
+    expect summary_of(today, [first_recorded(old_spells)]) == summary_of(today, [])
+
+    found = compared([first_recorded(old_spells)])
+    expect found.old.owed == 5764.89
+    expect found.corrections.map(made => (made.change.pension, made.change.owed))
+      == [(239.65, 2121.28)]
   })
 }
 
@@ -782,6 +845,46 @@ test "arrears may pay some of the interest, or all of it with some left over" wi
   })
 }
 
+test "arrears that pay just the shortfall leave all the interest owed" with scenarios {
+  with_tool(() => {
+    changes = [arrears_on(today, 6907.3)]
+    expect figures("2027-01-27", changes).arrears
+      is Arrears { shortfall: 0, interest_paid: 0, owed: 978.87, .. }
+    expect summary_of("2027-01-27", changes).lines()[3..5] == [
+      "The plan owes you nine hundred and seventy-eight pounds and eighty-seven pence.",
+      "That includes interest of nine hundred and seventy-eight pounds and eighty-seven pence.",
+    ]
+  })
+}
+
+test "a lump sum that pays the interest is heard as too much, which the interest cancels"
+    with scenarios {
+  with_tool(() => {
+    (piece, marked) = arrears_on(today, 7886.17)
+    changes: List<Edit> = [(piece, marked.replace("arrears", "lump_sum"))]
+    expect summary_of(today, changes).contains("Nothing is owed either way.")
+    expect not summary_of(today, changes).contains("arrears")
+    expect second_passage(changes).ends_with("""
+      So you were paid nine hundred and seventy-eight pounds and eighty-seven pence too much.
+      Interest on the money you had to wait for comes to nine hundred and seventy-eight pounds and eighty-seven pence.
+      That interest cancels the overpayment.
+      """)
+  })
+}
+
+test "arrears first cover a month that's outstanding, even if it's paid the next day"
+    with scenarios {
+  with_tool(() => {
+    arrears = arrears_on("2027-01-28", 7901.31)
+    late = last_payment + `, {"on": "2027-01-29", "amount": 937.83}`
+    expect figures("2027-03-27", [arrears, (last_payment, late)]).arrears
+      is Arrears { interest: 994.01, interest_paid: 56.18, owed: 937.83, .. }
+    on_time = last_payment + `, {"on": "2027-01-28", "amount": 937.83}`
+    expect figures("2027-03-27", [arrears, (last_payment, on_time)]).arrears
+      is Arrears { interest: 996.78, interest_paid: 994.01, owed: 940.6, .. }
+  })
+}
+
 test "the example has paid no interest, and can be read without `interest_paid`" with scenarios {
   with_tool(() => {
     expect printed_json([]).contains(`"interest":978.87,"interest_paid":0.00,`)
@@ -813,6 +916,20 @@ test "months in a row at the same hours are told as one spell, but listed apart"
       // The second and third slices each begin partway through a month.
       slices = figures(today, [part_time_as(spells)]).pension.slices
       expect slices.map(part => part.earning.service.size) == [21, 97, 18]
+    }
+  })
+}
+
+test "service after the pension's start is refused by the last day of its earliest spell"
+    with scenarios {
+  with_tool(() => {
+    expect run_changed(today, [("2022-06-30", "2022-09-30")])
+      == refused("the service on 2022-09-30 isn't before the pension's start")
+
+    late = [spell("2022-07-01", "2022-07-31", 37.5), spell("2022-08-01", "2022-09-30", 37.5)]
+    for spells in [late[..], late.reversed()] {
+      expect run_changed(today, [part_time_as([example_spells(22.5)[1]] + spells)])
+        == refused("the service on 2022-07-31 isn't before the pension's start")
     }
   })
 }
