@@ -1,4 +1,5 @@
 // Goes from the old record to the corrected one a step at a time, to find what each step is worth.
+// That makes a row of stages, each of them a whole case, with a step between each two.
 import json { Json }
 import time { Date }
 import ./arrears { Arrears }
@@ -6,7 +7,7 @@ import ./mistakes { Mistake }
 import ./money { Amount, Money, TooLarge }
 import ./pension { Pension }
 import ./plan { Plan }
-import ./record { Changes, Record, WeeklyHours }
+import ./record { Changes, Record, Spell, WeeklyHours }
 import ./refusal { Cause, Refusal }
 import ./service
 
@@ -75,19 +76,29 @@ spec fn adds_up(compared: Comparison, rebuilt: Pension, accounts: Arrears) -> Bo
     owed: accounts.owed,
   }
 
-  changes = compared.corrections.map(correction => correction.change)
-  match (compared.new_choices, compared.arrears_payments) {
-    (some(chosen), some(paid)) => leads_to(compared.old, changes + [chosen, paid], corrected)
-    (some(last), none) | (none, some(last)) => leads_to(compared.old, changes + [last], corrected)
-    (none, none) => leads_to(compared.old, changes, corrected)
-  }
+  ends_at(compared, corrected)
 }
 
-spec fn leads_to(first: Figures, changes: [Change], last: Figures) -> Bool {
-  last.pension.units == first.pension.units + changes.sum(change => change.pension.units)
-    and last.survivor.units == first.survivor.units + changes.sum(change => change.survivor.units)
-    and last.lump_sum.units == first.lump_sum.units + changes.sum(change => change.lump_sum.units)
-    and last.owed.units == first.owed.units + changes.sum(change => change.owed.units)
+// Whether the old figures, plus all the changes, come to `end`.
+spec fn ends_at(compared: Comparison, end: Figures) -> Bool {
+  first = compared.old
+  end.pension.units == first.pension.units + in_all(compared, change => change.pension)
+    and end.survivor.units == first.survivor.units + in_all(compared, change => change.survivor)
+    and end.lump_sum.units == first.lump_sum.units + in_all(compared, change => change.lump_sum)
+    and end.owed.units == first.owed.units + in_all(compared, change => change.owed)
+}
+
+spec fn in_all(compared: Comparison, figure: fn(Change) -> Money) -> Int {
+  compared.corrections.sum(correction => figure(correction.change).units)
+    + (if compared.new_choices is some(change) { figure(change).units } else { 0 })
+    + (if compared.arrears_payments is some(change) { figure(change).units } else { 0 })
+}
+
+// What changes between one stage of the case and the next.
+type Step = correction(Mistake) | new_choices | arrears_payments
+
+spec fn mistakes_among(steps: [Step]) -> [Mistake] {
+  steps.filter_map(step => if step is :correction(mistake) { mistake } else { none })
 }
 
 // `rebuilt` and `accounts` are those of the corrected case. Returns none without an old service.
@@ -101,13 +112,7 @@ pub fn compare(
   claim if succeeds { keeps_the_rules(result, plan, record, rebuilt, accounts) }
 
   old_service = try record.old_service
-  old_spells = service.checked_spells(plan.slices, Record {
-    ..record,
-    service: old_service,
-  }) catch reason {
-    fail Refusal.old_service(none, :refused(reason))
-  }
-
+  old_spells = checked_old_spells(plan, record, old_service)
   spells = service.checked_spells(plan.slices, record)
   found = mistakes.find(old_spells, spells)
   prove every day: Int {
@@ -120,74 +125,76 @@ pub fn compare(
 
   prove mistakes.are_the_mistakes(found, old_service, record.service)
 
-  corrected = figures_of(rebuilt, accounts)
-  is_reopened =
-    rebuilt.choices.lump_sum_outcome is :reopened or rebuilt.choices.survivor_outcome is :reopened
-  has_paid_arrears = accounts.arrears_paid > 0
-  has_later_step = is_reopened or has_paid_arrears
+  steps = steps_for(found, rebuilt, accounts)
+  var stages = stages_before(steps, plan, record, as_of, old_spells, spells)
+  stages.push(figures_of(rebuilt, accounts))
+  changes_along(steps, stages)
+}
 
-  // The old record would have brought no payment of arrears.
-  payments = record.payments.filter(payment => payment.kind is not :arrears)
-  var step = Record { ..record, service: old_spells, requested_changes: Changes {}, payments }
-
-  // The figures with no mistakes put right, then with one, and so on.
-  var stages = List<Figures>()
-  for done in 0..found.size + 1 {
-    invariant stages.size == done
-    invariant if done > found.size and not has_later_step { stages[found.size] == corrected }
-
-    stages.push(
-      if done == found.size and not has_later_step {
-        corrected  // Nothing is left to change, so this stage is the corrected case itself.
-      } else if done == 0 {
-        work_step(plan, step, as_of, correction: none)
-      } else {
-        latest = found[done - 1]
-        step.service = mistakes.put_right_through(latest.to, old_spells, spells)
-        work_step(plan, step, as_of, correction: latest.from)
-      }
-    )
+fn checked_old_spells(plan: Plan, record: Record, old_service: [Spell]) -> List<Spell> {
+  claim if succeeds {
+    is_permutation(result, old_service) and service.are_apart(result)
   }
 
-  var corrections = List<Correction>()
-  for at, mistake in found {
-    invariant corrections.map(correction => mistake_of(correction)) == found[..at]
-    invariant leads_to(stages[0], corrections.map(correction => correction.change), stages[at])
-
-    Mistake { from, to, old_hours, hours } = mistake
-    change = change_between(stages[at], stages[at + 1])
-    corrections.push(Correction { from, to, old_hours, hours, change })
-  }
-
-  before_arrears = if not has_paid_arrears {
-    corrected
-  } else if is_reopened {
-    work_step(plan, Record { ..record, payments }, as_of, correction: none)
-  } else {
-    stages[found.size]
-  }
-
-  Comparison {
-    old: stages[0],
-    corrections,
-    new_choices: if is_reopened {
-      change_between(stages[found.size], before_arrears)
-    } else {
-      none
-    },
-    arrears_payments: if has_paid_arrears {
-      change_by_paying(before_arrears, corrected)
-    } else {
-      none
-    },
+  service.checked_spells(plan.slices, Record { ..record, service: old_service }) catch reason {
+    fail Refusal.old_service(none, :refused(reason))
   }
 }
 
-// Works the case as it stands after a step. A refusal names `correction`.
-fn work_step(plan: Plan, step: Record, as_of: Date, correction: Date?) -> Figures {
+// The steps from the old record to the corrected case, in the order that they're taken.
+fn steps_for(found: [Mistake], rebuilt: Pension, accounts: Arrears) -> List<Step> {
+  claim mistakes_among(result) == found
+
+  var steps = found.map(mistake => Step.correction(mistake))
+  settled = rebuilt.choices
+  if settled.lump_sum_outcome is :reopened or settled.survivor_outcome is :reopened {
+    steps.push(:new_choices)
+  }
+
+  if accounts.arrears_paid > 0 { steps.push(:arrears_payments) }
+  steps
+}
+
+// The figures just before each step. The stage after the last step is the corrected case, which has
+// been worked out already.
+fn stages_before(
+  steps: [Step],
+  plan: Plan,
+  record: Record,
+  as_of: Date,
+  old_spells: [Spell],
+  spells: [Spell],
+) -> List<Figures> {
+  claim if succeeds { result.size == steps.size }
+
+  // The old record would have brought no new choice, and no payment of arrears.
+  var stage = Record {
+    ..record,
+    service: old_spells,
+    requested_changes: Changes {},
+    payments: record.payments.filter(payment => payment.kind is not :arrears),
+  }
+
+  var stages = List<Figures>(), latest_correction: Date? = none
+  for step in steps {
+    stages.push(work_stage(plan, stage, as_of, latest_correction))
+    latest_correction = if step is :correction(mistake) { mistake.from } else { none }
+    match step {
+      :correction(mistake) =>
+        stage.service = mistakes.put_right_through(mistake.to, old_spells, spells)
+      :new_choices => stage.requested_changes = record.requested_changes
+      :arrears_payments => stage.payments = record.payments
+    }
+  }
+
+  stages
+}
+
+// A refusal names `correction`, which is the first day of the one that led to this stage.
+fn work_stage(plan: Plan, stage: Record, as_of: Date, correction: Date?) -> Figures {
   {
-    rebuilt = pension.rebuild(plan, step, as_of)
-    figures_of(rebuilt, arrears.work_out(plan, rebuilt, step.payments, as_of))
+    rebuilt = pension.rebuild(plan, stage, as_of)
+    figures_of(rebuilt, arrears.work_out(plan, rebuilt, stage.payments, as_of))
   } catch e {
     cause: Cause = match e {
       Refusal(reason) => :refused(reason)
@@ -207,17 +214,43 @@ fn figures_of(rebuilt: Pension, accounts: Arrears) -> Figures {
   }
 }
 
-// The arrears and the interest that they saved may come to more than a Money can hold.
-fn change_by_paying(before: Figures, after: Figures) -> Change {
+// Each step is worth the change between the stages on either side of it.
+fn changes_along(steps: [Step], stages: [Figures]) -> Comparison {
+  require stages.size == steps.size + 1
+  proved require steps.count_of(:new_choices) <= 1 and steps.count_of(:arrears_payments) <= 1
+  claim if succeeds {
+    result.corrections.map(correction => mistake_of(correction)) == mistakes_among(steps)
+      and (result.new_choices is none) == not steps.has(:new_choices)
+      and (result.arrears_payments is none) == not steps.has(:arrears_payments)
+      and ends_at(result, stages[steps.size])
+  }
+
+  var compared = Comparison { old: stages[0], corrections: [] }
+  for at, step in steps {
+    invariant compared.corrections.map(correction => mistake_of(correction))
+      == mistakes_among(steps[..at])
+    invariant (compared.new_choices is none) == not steps[..at].has(:new_choices)
+    invariant (compared.arrears_payments is none) == not steps[..at].has(:arrears_payments)
+    invariant ends_at(compared, stages[at])
+
+    change = change_between(stages[at], stages[at + 1])
+    match step {
+      :correction(Mistake { from, to, old_hours, hours }) =>
+        compared.corrections.push(Correction { from, to, old_hours, hours, change })
+      :new_choices => compared.new_choices = change
+      :arrears_payments => compared.arrears_payments = change
+    }
+  }
+
+  compared
+}
+
+fn change_between(before: Figures, after: Figures) -> Change {
+  // Arrears and the interest that they saved may take more off what's owed than a Money can hold.
   if before.owed.units.checked_sub(after.owed.units) is none {
     fail Refusal.old_service(none, :too_large)
   }
 
-  change_between(before, after)
-}
-
-// Where both have the same payments taken off what's owed, that difference can't overflow either.
-fn change_between(before: Figures, after: Figures) -> Change {
   Change {
     pension: after.pension - before.pension,
     survivor: after.survivor - before.survivor,
