@@ -18,17 +18,7 @@ fn with_tool(scene: fn()) {
   scenarios.run(main, autostart: false, files: files.map(x => (x.0, x.1.bytes)), scene)
 }
 
-// Runs the example with one piece of one file replaced, and returns the exit code and the message.
-fn complaint(file: Str, piece: Str, replacement: Str) -> Text {
-  original = if file == "plan" { example_plan } else { example_record }
-  write_file(file, original.replace(piece, replacement))
-  ended = run_command(example)
-  write_file(file, original)
-  expect ended.stdout == ""
-  "{ended.exit_code} {ended.stderr.trim().trim_prefix("put-right: ")}"
-}
-
-// A piece of one of the example's files, and its replacement.
+// A piece of text that's in just one of the example's files, and its replacement.
 type Edit = (Text, Text)
 
 // Runs the example as of a day, with pieces of its files replaced.
@@ -53,6 +43,10 @@ fn refused(message: Str) -> CommandResult {
   CommandResult { exit_code: 1, stderr: "put-right: {message}\n" }
 }
 
+fn bad_file(message: Str) -> CommandResult {
+  CommandResult { exit_code: 2, stderr: "put-right: {message}\n" }
+}
+
 test "the example's figures" with scenarios {
   with_tool(() => {
     found = json.decode<Recalculation>(run_command("{example} --show json").stdout)
@@ -72,33 +66,33 @@ test "the example's explanation, whose first passage is the summary" with scenar
 
 test "a case that can't be worked out exits with 1, and says why" with scenarios {
   with_tool(() => {
-    expect complaint("record", "1995-09-01", "1995-08-31")
-      == "1 1995-08-31 is in two spells of service"
-    expect complaint("record", "1988-09-05", "1950-01-01")
-      == "1 the service on 1950-01-01 is before the plan's first slice"
-    expect complaint("record", "1960-07-01", "1989-01-01")
-      == "1 the service on 1988-09-05 is before the date of birth"
-    expect complaint("record", "2022-06-30", "2022-07-01")
-      == "1 the service on 2022-07-01 isn't before the pension's start"
-    expect complaint("record", "22.5", "38")
-      == "1 the spell from 1995-09-01 has more than the full-time hours"
-    expect complaint("record", "1960-07-01", "1962-07-02")
-      == "1 the slice from 1997-04-06 has no reduction for a start 61 months early"
-    expect complaint("record", "1960-07-01", "1959-07-01")
-      == "1 the slice from 1980-01-01 has no cash factor for age 63"
-    expect complaint("record", "standard", "basic")
-      == `1 the plan has no survivor option named "basic"`
-    expect complaint("record", `{"percent": 20}`, `{"cash": 200000}`)
-      == "1 the lump sum is more than the whole pension buys, which is 189485.19"
-    expect complaint("record", "2026-12-28", "2027-01-09")
-      == "1 the payment on 2027-01-09 is after the date of the calculation"
-    expect complaint("record", "32400", "90000000000000000") == "1 a figure is too large to hold"
-    expect complaint("plan", "2026", "2027")
-      == "1 the slice from 2005-04-06 has no increase for 2026"
-    expect complaint("plan", "2022-01-01", "2023-01-01")
-      == "1 the plan has no interest rate for 2022-07-01"
-    expect run_command("plan record --as-of 2022-06-30").stderr
-      == "put-right: the pension doesn't start until 2022-07-01\n"
+    expect run_changed(today, [("1995-09-01", "1995-08-31")])
+      == refused("1995-08-31 is in two spells of service")
+    expect run_changed(today, [("1988-09-05", "1950-01-01")])
+      == refused("the service on 1950-01-01 is before the plan's first slice")
+    expect run_changed(today, [("1960-07-01", "1989-01-01")])
+      == refused("the service on 1988-09-05 is before the date of birth")
+    expect run_changed(today, [("2022-06-30", "2022-07-01")])
+      == refused("the service on 2022-07-01 isn't before the pension's start")
+    expect run_changed(today, [("22.5", "38")])
+      == refused("the spell from 1995-09-01 has more than the full-time hours")
+    expect run_changed(today, [("1960-07-01", "1962-07-02")])
+      == refused("the slice from 1997-04-06 has no reduction for a start 61 months early")
+    expect run_changed(today, [("1960-07-01", "1959-07-01")])
+      == refused("the slice from 1980-01-01 has no cash factor for age 63")
+    expect run_changed(today, [(`"survivor": "standard"`, `"survivor": "basic"`)])
+      == refused(`the plan has no survivor option named "basic"`)
+    expect run_changed(today, [(`{"percent": 20}`, `{"cash": 200000}`)])
+      == refused("the lump sum is more than the whole pension buys, which is 189485.19")
+    expect run_changed(today, [("2026-12-28", "2027-01-09")])
+      == refused("the payment on 2027-01-09 is after the date of the calculation")
+    expect run_changed(today, [("32400", "90000000000000000")])
+      == refused("a figure is too large to hold")
+    expect run_changed(today, [(`"year": 2026`, `"year": 2027`)])
+      == refused("the slice from 2005-04-06 has no increase for 2026")
+    expect run_changed(today, [("2022-01-01", "2023-01-01")])
+      == refused("the plan has no interest rate for 2022-07-01")
+    expect run_changed("2022-06-30", []) == refused("the pension doesn't start until 2022-07-01")
   })
 }
 
@@ -454,8 +448,8 @@ test "old spells are checked as corrected ones are, and after them" with scenari
       == refused("the payment on 2027-01-09 is after the date of the calculation")
 
     backward = `"old_service": [{"from": "2000-01-02", "to": "2000-01-01", "hours": 15}], "service"`
-    expect complaint("record", `"service"`, backward)
-      == `2 record: "old_service[0]": ends before it begins`
+    expect run_changed(today, [(`"service"`, backward)])
+      == bad_file(`record: "old_service[0]": ends before it begins`)
   })
 }
 
@@ -954,47 +948,49 @@ test "a mistyped original option is refused, whatever is requested" with scenari
 
 test "a file that can't be read exits with 2, and says where" with scenarios {
   with_tool(() => {
-    expect run_command("x record --as-of 2027-01-08")
-      == CommandResult { exit_code: 2, stderr: "put-right: \"x\": no such file or folder\n" }
+    expect run_command("x record --as-of 2027-01-08") == bad_file(`"x": no such file or folder`)
     expect run_command("plan record").exit_code == 2
-    expect complaint("plan", "pay_day", "payday")
-      == "2 plan: line 36: payday isn't allowed here. Did you mean pay_day?"
-    expect complaint("plan", "2005-04-06", "1997-04-06")
-      == `2 plan: "slices": needs at least one slice, and each must begin after the one before`
-    expect complaint("plan", "2026", "2025")
-      == `2 plan: "slices[2].increases.by_year": has two rows for the same year`
-    expect complaint("record", "2006-08-31", "1990-01-01")
-      == `2 record: "service[1]": ends before it begins`
-    expect complaint("record", "32400", "32400.001")
-      == `2 record: "final_pay": must have at most 2 digits after the point`
+    expect run_changed(today, [("pay_day", "payday")])
+      == bad_file("plan: line 36: payday isn't allowed here. Did you mean pay_day?")
+    expect run_changed(today, [("2005-04-06", "1997-04-06")]) == bad_file(
+      `plan: "slices": needs at least one slice, and each must begin after the one before`
+    )
+    expect run_changed(today, [(`"year": 2026`, `"year": 2025`)])
+      == bad_file(`plan: "slices[2].increases.by_year": has two rows for the same year`)
+    expect run_changed(today, [("2006-08-31", "1990-01-01")])
+      == bad_file(`record: "service[1]": ends before it begins`)
+    expect run_changed(today, [("32400", "32400.001")])
+      == bad_file(`record: "final_pay": must have at most 2 digits after the point`)
   })
 }
 
 test "a table that could be read in two ways is refused" with scenarios {
   with_tool(() => {
-    expect complaint("plan", `"age": 61`, `"age": 62`)
-      == `2 plan: "slices[0].cash_factors": has two rows for the same age`
-    expect complaint("plan", "enhanced", "standard")
-      == `2 plan: "survivor_options": has two options of the same name`
-    expect complaint("plan", "2023-08-03", "2022-01-01")
-      == `2 plan: "interest_rates": each rate must begin after the one before`
+    expect run_changed(today, [(`"age": 61`, `"age": 62`)])
+      == bad_file(`plan: "slices[0].cash_factors": has two rows for the same age`)
+    expect run_changed(today, [(`"name": "enhanced"`, `"name": "standard"`)])
+      == bad_file(`plan: "survivor_options": has two options of the same name`)
+    expect run_changed(today, [("2023-08-03", "2022-01-01")])
+      == bad_file(`plan: "interest_rates": each rate must begin after the one before`)
 
-    out_of_order = `2 plan: "slices[1].early_reductions": each row needs more months than the one before, and no smaller a percent`
-    expect complaint("plan", `"months_early": 12`, `"months_early": 60`) == out_of_order
-    expect complaint("plan", `"percent": 21`, `"percent": 4.9999`) == out_of_order
+    out_of_order = bad_file(
+      `plan: "slices[1].early_reductions": each row needs more months than the one before, and no smaller a percent`
+    )
+    expect run_changed(today, [(`"months_early": 12`, `"months_early": 60`)]) == out_of_order
+    expect run_changed(today, [(`"percent": 21`, `"percent": 4.9999`)]) == out_of_order
   })
 }
 
 test "a record that can't be so is refused" with scenarios {
   with_tool(() => {
-    expect complaint("record", "1960-07-01", "2022-07-01")
-      == "2 record: the pension must start after the date of birth"
-    expect complaint("record", "34794.49", "-0.01")
-      == `2 record: "payments[0].amount": must be at least 0`
-    expect complaint("record", `"percent": 20`, `"percent": 100.0001`)
-      == `2 record: "original_choices.lump_sum.percent": must be 0 to 100`
-    expect complaint("record", "22.5", "0")
-      == `2 record: "service[1].hours": must be more than 0 and at most 168`
+    expect run_changed(today, [("1960-07-01", "2022-07-01")])
+      == bad_file("record: the pension must start after the date of birth")
+    expect run_changed(today, [("34794.49", "-0.01")])
+      == bad_file(`record: "payments[0].amount": must be at least 0`)
+    expect run_changed(today, [(`{"percent": 20}`, `{"percent": 100.0001}`)])
+      == bad_file(`record: "original_choices.lump_sum.percent": must be 0 to 100`)
+    expect run_changed(today, [("22.5", "0")])
+      == bad_file(`record: "service[1].hours": must be more than 0 and at most 168`)
   })
 }
 
