@@ -1,7 +1,7 @@
 // These tests run the real main on a simulated machine.
 import server/scenarios { CommandResult, read_file, run_command, start_command, write_file }
 import ../put_right {
-  Arrears, Change, Comparison, Correction, Figures, Hours, Money, Spell, WeeklyHours,
+  Arrears, Change, Comparison, Correction, Figures, Hours, Money, PaymentKind, Spell, WeeklyHours,
 }
 import ./random_cases { later }
 import ./samples { day, spell }
@@ -38,6 +38,14 @@ fn run_changed(as_of: Str, changes: [Edit], show: Str = "explanation") -> Comman
 fn figures(as_of: Str, changes: [Edit]) -> Recalculation {
   json.decode<Recalculation>(run_changed(as_of, changes, "json").stdout)
 }
+
+// The change to the example's record that adds this payment. A monthly one is left unmarked.
+fn paying(on: Str, amount: Money, kind: PaymentKind = :pension) -> Edit {
+  mark = if kind is :pension { "" } else { ", \"kind\": \"{kind}\"" }
+  (`"payments": [`, "\"payments\": [\{\"on\": \"{on}\", \"amount\": {amount}{mark}},")
+}
+
+const reopening_both: Edit = (`"lump_sum": true`, `"lump_sum": true, "survivor": true`)
 
 fn refused(message: Str) -> CommandResult {
   CommandResult { exit_code: 1, stderr: "put-right: {message}\n" }
@@ -142,7 +150,7 @@ test "a payment that's more than 31 days before the pension's start is refused" 
 
 test "a payment that's listed twice is refused, and one sum for both isn't" with scenarios {
   with_tool(() => {
-    expect run_changed(today, [(`"payments": [`, `"payments": [` + "{last_payment},")]) == refused(
+    expect run_changed(today, [paying("2026-12-28", 863.87)]) == refused(
       "the payment on 2026-12-28 is listed twice, "
         + "so enter them as one sum if both were really received"
     )
@@ -219,10 +227,7 @@ test "cash at the limit is granted, and any more is denied" with scenarios {
 
 test "the most cash is measured with the survivor's option that's in force" with scenarios {
   with_tool(() => {
-    changes: List<Edit> = [
-      (`"lump_sum": true`, `"lump_sum": true, "survivor": true`),
-      asking_for(`{"cash": 47000}`),
-    ]
+    changes = [reopening_both, asking_for(`{"cash": 47000}`)]
     expect printed_json(changes)
       .contains(`"lump_sum_outcome":"above_limit","lump_sum_most":{"cash":44529.03},`)
     found = figures(today, changes)
@@ -364,7 +369,8 @@ test "a day that wasn't worked is heard as a loss" with scenarios {
   })
 }
 
-test "new choices are heard last, and a denied request isn't heard as one" with scenarios {
+test "new choices are heard after the corrections, and a denied request isn't heard as one"
+    with scenarios {
   with_tool(() => {
     expect second_passage([at_fifteen_hours, asking_for(`{"percent": 25}`)]) == """
       {from_fifteen_hours_heard}
@@ -376,18 +382,18 @@ test "new choices are heard last, and a denied request isn't heard as one" with 
   })
 }
 
-test "choices that are reopened are a last step, and a denied one is no step" with scenarios {
+test "new choices are a step after the corrections, and a denied request is no step"
+    with scenarios {
   with_tool(() => {
     more_cash = [at_fifteen_hours, asking_for(`{"percent": 25}`)]
     expect compared(more_cash)
       == Comparison { ..from_fifteen_hours, new_choices: change(-703.37, 0, 9474.16, 7969.18) }
     expect figures(today, more_cash).arrears.owed == 15_855.35
     expect compared([at_fifteen_hours, asking_for(`{"percent": 30}`)]) == from_fifteen_hours
-    expect compared([at_fifteen_hours, (`"lump_sum": true`, `"lump_sum": true, "survivor": true`)])
-      == Comparison {
-        ..from_fifteen_hours,
-        new_choices: change(-675.22, 3516.86, -2273.88, -5939.06),
-      }
+    expect compared([at_fifteen_hours, reopening_both]) == Comparison {
+      ..from_fifteen_hours,
+      new_choices: change(-675.22, 3516.86, -2273.88, -5939.06),
+    }
   })
 }
 
@@ -485,17 +491,9 @@ test "574 weeks that were wrong in turn are 574 corrections" with scenarios {
   })
 }
 
-// The change to the example's record that adds this payment of arrears.
-fn arrears_on(on: Str, amount: Money) -> Edit {
-  (
-    `"payments": [`,
-    "\"payments\": [\{\"on\": \"{on}\", \"amount\": {amount}, \"kind\": \"arrears\"},",
-  )
-}
-
 test "paying the arrears squares the case, and is in no other account" with scenarios {
   with_tool(() => {
-    changes = [arrears_on(today, 7886.17)]
+    changes = [paying(today, 7886.17, :arrears)]
     found = figures(today, changes).arrears
     expect found is Arrears { shortfall: -978.87, interest: 978.87, owed: 0, .. }
     expect (found.total.paid, found.lump_sum.paid) == (87_747.44, 34_794.49)
@@ -525,7 +523,7 @@ const up_to_the_interest = """
 test "a retiree whose arrears were paid hears that, and not that it was too much" with scenarios {
   with_tool(() => {
     others = example_explanation.split_text("\n\n").list()[2..].join("\n\n")
-    expect run_changed(today, [arrears_on(today, 7886.17)]).stdout == """
+    expect run_changed(today, [paying(today, 7886.17, :arrears)]).stdout == """
       {squared_summary}
 
       {up_to_the_interest}
@@ -540,7 +538,7 @@ test "a retiree whose arrears were paid hears that, and not that it was too much
 
 test "too much in arrears is heard as an overpayment" with scenarios {
   with_tool(() => {
-    changes = [arrears_on(today, 8000)]
+    changes = [paying(today, 8000, :arrears)]
     expect figures(today, changes).arrears.owed == -113.83
     expect run_changed(today, changes, "summary").stdout.lines()[2..5].join("\n") == """
       The plan has already paid you eight thousand pounds in arrears.
@@ -558,16 +556,17 @@ test "too much in arrears is heard as an overpayment" with scenarios {
 
 test "if the other payments were right, the arrears are all overpaid" with scenarios {
   with_tool(() => {
-    expect second_passage([("22.5", "15"), arrears_on(today, 100)]).lines()[3..].join("\n") == """
-      Apart from arrears, you were paid seventy-nine thousand eight hundred and sixty-one pounds and twenty-seven pence.
-      There is no interest to add.
-      You have been paid one hundred pounds in arrears.
-      That leaves you overpaid by one hundred pounds.
-      """
+    expect second_passage([("22.5", "15"), paying(today, 100, :arrears)]).lines()[3..].join("\n")
+      == """
+        Apart from arrears, you were paid seventy-nine thousand eight hundred and sixty-one pounds and twenty-seven pence.
+        There is no interest to add.
+        You have been paid one hundred pounds in arrears.
+        That leaves you overpaid by one hundred pounds.
+        """
   })
 }
 
-const in_two_parts = [arrears_on("2026-06-15", 3000), arrears_on("2026-10-15", 2000)]
+const in_two_parts = [paying("2026-06-15", 3000, :arrears), paying("2026-10-15", 2000, :arrears)]
 
 test "each payment of arrears stops the interest on that much" with scenarios {
   with_tool(() => {
@@ -587,7 +586,7 @@ test "each payment of arrears stops the interest on that much" with scenarios {
 test "the old record and its corrections leave out the arrears, which are the last step"
     with scenarios {
   with_tool(() => {
-    squared = [at_fifteen_hours, arrears_on(today, 7886.17)]
+    squared = [at_fifteen_hours, paying(today, 7886.17, :arrears)]
     expect compared(squared)
       == Comparison { ..from_fifteen_hours, arrears_payments: change(0, 0, 0, -7886.17) }
     expect second_passage(squared) == """
@@ -602,14 +601,14 @@ test "the old record and its corrections leave out the arrears, which are the la
     expect compared(squared + [asking_for(`{"percent": 25}`)])
       == Comparison { ..compared(squared), new_choices: change(-703.37, 0, 9474.16, 7969.18) }
 
-    expect printed_json([at_fifteen_hours, arrears_on(today, 0)])
+    expect printed_json([at_fifteen_hours, paying(today, 0, :arrears)])
       == printed_json([at_fifteen_hours])
   })
 }
 
 test "new choices and arrears are steps even if there's no correction" with scenarios {
   with_tool(() => {
-    changes = [first_recorded(example_spells(22.5)), arrears_on("2026-06-15", 1000)]
+    changes = [first_recorded(example_spells(22.5)), paying("2026-06-15", 1000, :arrears)]
     found = compared(changes + [reopening_both])
     expect (found.old.owed, found.corrections.size) == (7886.17, 0)
     expect (found.new_choices?.owed, found.arrears_payments?.owed) == (-5939.06, -1022.69)
@@ -622,33 +621,33 @@ test "new choices and arrears are steps even if there's no correction" with scen
 
 test "arrears may be paid in the week before a pay day, if they're marked" with scenarios {
   with_tool(() => {
-    (piece, marked) = arrears_on("2027-01-25", 7886.17)
-    expect figures("2027-01-25", [(piece, marked)]).arrears
+    expect figures("2027-01-25", [paying("2027-01-25", 7886.17, :arrears)]).arrears
       is Arrears { interest: 991.74, owed: 12.87, .. }
-    expect run_changed("2027-01-25", [(piece, marked.replace(`, "kind": "arrears"`, ""))])
+    expect run_changed("2027-01-25", [paying("2027-01-25", 7886.17)])
       == refused_until("2027-01-28", "2027-01-25")
   })
 }
 
 test "a payment of arrears is checked as a lump sum is" with scenarios {
   with_tool(() => {
-    expect run_changed(today, [arrears_on(today, 100), arrears_on(today, 100)]) == refused(
-      "the payment on 2027-01-08 is listed twice, "
-        + "so enter them as one sum if both were really received"
-    )
-    expect run_changed(today, [arrears_on("2027-01-09", 100)])
+    expect run_changed(today, [paying(today, 100, :arrears), paying(today, 100, :arrears)])
+      == refused(
+        "the payment on 2027-01-08 is listed twice, "
+          + "so enter them as one sum if both were really received"
+      )
+    expect run_changed(today, [paying("2027-01-09", 100, :arrears)])
       == refused("the payment on 2027-01-09 is after the date of the calculation")
-    expect run_changed(today, [arrears_on("2022-05-30", 100)])
+    expect run_changed(today, [paying("2022-05-30", 100, :arrears)])
       == refused("the payment on 2022-05-30 is more than 31 days before the pension's start")
-    expect figures(today, [arrears_on("2026-12-28", 863.87)]).arrears.owed == 7021.26
+    expect figures(today, [paying("2026-12-28", 863.87, :arrears)]).arrears.owed == 7021.26
   })
 }
 
 test "with no arrears paid, or a payment of zero, the example is as it was" with scenarios {
   with_tool(() => {
     expect printed_json([]).contains(`"arrears_paid":0.00,`)
-    expect printed_json([arrears_on(today, 0)]) == printed_json([])
-    expect run_changed(today, [arrears_on(today, 0)])
+    expect printed_json([paying(today, 0, :arrears)]) == printed_json([])
+    expect run_changed(today, [paying(today, 0, :arrears)])
       == CommandResult { stdout: example_explanation }
   })
 }
@@ -764,8 +763,6 @@ test "each weekend that the spells leave out is a break" with scenarios {
   })
 }
 
-const reopening_both: Edit = (`"lump_sum": true`, `"lump_sum": true, "survivor": true`)
-
 test "the summary says that its figures include a new lump sum" with scenarios {
   with_tool(() => {
     expect summary_of(today, [(`"survivor": "enhanced"`, `"lump_sum": "no_cash"`)]) == """
@@ -785,7 +782,7 @@ test "both new choices are told, before any arrears that were paid" with scenari
   with_tool(() => {
     changes = [reopening_both, asking_for(`"no_cash"`)]
     expect figures(today, changes).arrears.owed == -22_437.31
-    expect summary_of(today, changes + [arrears_on(today, 100)]).lines()[2..5] == [
+    expect summary_of(today, changes + [paying(today, 100, :arrears)]).lines()[2..5] == [
       "They include your new choice of lump sum.",
       "They include your new choice of pension for your survivor.",
       "The plan has already paid you one hundred pounds in arrears.",
@@ -804,13 +801,12 @@ const next_month = "2027-02-27"
 
 test "once the arrears are paid, a new shortfall earns interest" with scenarios {
   with_tool(() => {
-    (piece, marked) = arrears_on(today, 7886.17)
-    for payment in [marked, marked.replace("arrears", "lump_sum")] {
-      expect figures(today, [(piece, payment)]).arrears
-        is Arrears { interest_paid: 978.87, owed: 0, .. }
-      expect figures(next_month, [(piece, payment)]).arrears
+    for kind in [PaymentKind.arrears, :lump_sum] {
+      changes = [paying(today, 7886.17, kind)]
+      expect figures(today, changes).arrears is Arrears { interest_paid: 978.87, owed: 0, .. }
+      expect figures(next_month, changes).arrears
         is Arrears { shortfall: -41.04, interest: 981.95, interest_paid: 978.87, owed: 940.91, .. }
-      expect summary_of(next_month, [(piece, payment)])
+      expect summary_of(next_month, changes)
         .contains("That includes interest of three pounds and eight pence.")
     }
   })
@@ -818,30 +814,29 @@ test "once the arrears are paid, a new shortfall earns interest" with scenarios 
 
 test "a monthly payment never pays interest" with scenarios {
   with_tool(() => {
-    (piece, marked) = arrears_on(today, 7886.17)
-    expect figures(next_month, [(piece, marked.replace(`, "kind": "arrears"`, ""))]).arrears
+    expect figures(next_month, [paying(today, 7886.17)]).arrears
       is Arrears { interest_paid: 0, owed: 937.83, .. }
   })
 }
 
 test "arrears may pay some of the interest, or all of it with some left over" with scenarios {
   with_tool(() => {
-    expect figures(next_month, [arrears_on(today, 7000)]).arrears
+    expect figures(next_month, [paying(today, 7000, :arrears)]).arrears
       is Arrears { interest: 981.95, interest_paid: 92.7, owed: 1827.08, .. }
-    expect summary_of(next_month, [arrears_on(today, 7000)]).contains(
+    expect summary_of(next_month, [paying(today, 7000, :arrears)]).contains(
       "That includes interest of eight hundred and eighty-nine pounds and twenty-five pence."
     )
 
-    expect figures(next_month, [arrears_on(today, 8000)]).arrears
+    expect figures(next_month, [paying(today, 8000, :arrears)]).arrears
       is Arrears { interest: 981.58, interest_paid: 978.87, owed: 826.71, .. }
-    expect summary_of(next_month, [arrears_on(today, 8000)])
+    expect summary_of(next_month, [paying(today, 8000, :arrears)])
       .contains("That includes interest of two pounds and seventy-one pence.")
   })
 }
 
 test "arrears that pay just the shortfall leave all the interest owed" with scenarios {
   with_tool(() => {
-    changes = [arrears_on(today, 6907.3)]
+    changes = [paying(today, 6907.3, :arrears)]
     expect figures("2027-01-27", changes).arrears
       is Arrears { shortfall: 0, interest_paid: 0, owed: 978.87, .. }
     expect summary_of("2027-01-27", changes).lines()[3..5] == [
@@ -854,8 +849,7 @@ test "arrears that pay just the shortfall leave all the interest owed" with scen
 test "a lump sum that pays the interest is heard as too much, which the interest cancels"
     with scenarios {
   with_tool(() => {
-    (piece, marked) = arrears_on(today, 7886.17)
-    changes: List<Edit> = [(piece, marked.replace("arrears", "lump_sum"))]
+    changes = [paying(today, 7886.17, :lump_sum)]
     expect summary_of(today, changes).contains("Nothing is owed either way.")
     expect not summary_of(today, changes).contains("arrears")
     expect second_passage(changes).ends_with("""
@@ -869,12 +863,10 @@ test "a lump sum that pays the interest is heard as too much, which the interest
 test "arrears first cover a month that's outstanding, even if it's paid the next day"
     with scenarios {
   with_tool(() => {
-    arrears = arrears_on("2027-01-28", 7901.31)
-    late = last_payment + `, {"on": "2027-01-29", "amount": 937.83}`
-    expect figures("2027-03-27", [arrears, (last_payment, late)]).arrears
+    arrears = paying("2027-01-28", 7901.31, :arrears)
+    expect figures("2027-03-27", [arrears, paying("2027-01-29", 937.83)]).arrears
       is Arrears { interest: 994.01, interest_paid: 56.18, owed: 937.83, .. }
-    on_time = last_payment + `, {"on": "2027-01-28", "amount": 937.83}`
-    expect figures("2027-03-27", [arrears, (last_payment, on_time)]).arrears
+    expect figures("2027-03-27", [arrears, paying("2027-01-28", 937.83)]).arrears
       is Arrears { interest: 996.78, interest_paid: 994.01, owed: 940.6, .. }
   })
 }
@@ -889,7 +881,7 @@ test "the example has paid no interest, and can be read without `interest_paid`"
 
 test "the changes add up to what's owed after interest has been paid" with scenarios {
   with_tool(() => {
-    found = figures(next_month, [at_fifteen_hours, arrears_on(today, 7886.17)])
+    found = figures(next_month, [at_fifteen_hours, paying(today, 7886.17, :arrears)])
     steps = found.comparison else panic("the record has an old service")
     expect steps.old.owed == 866.71
     expect steps.corrections.map(made => made.change.owed) == [7998.22]
