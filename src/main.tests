@@ -1,25 +1,30 @@
 // These tests run the real main on a simulated machine.
-import server/scenarios { CommandResult, read_file, run_command, start_command, write_file }
+import server/scenarios { CommandResult, run_command, start_command, write_file }
 import ../put_right {
-  Arrears, Change, Comparison, Correction, Figures, Hours, Money, PaymentKind, Spell, WeeklyHours,
+  Arrears, Change, Comparison, Correction, Figures, Money, PaymentKind, Spell, WeeklyHours,
 }
 import ./random_cases { later }
 import ./samples { day, spell }
+import ./scenes/edits {
+  Edit, asking_for, at_fifteen_hours, example_spells, first_recorded, part_time_as, paying,
+  paying_arrears_twice, reopening_both, with_original_cash,
+}
 
 const example_plan: Str = embed "../examples/plan.json"
 const example_record: Str = embed "../examples/record.json"
 const example_explanation: Str = embed "../examples/explanation.txt"
 
 const today = "2027-01-08"
+
+// By this day, the example has missed January's pension, which is thirty days late.
+const next_month = "2027-02-27"
+
 const example = "plan record --as-of {today}"
 
 fn with_tool(scene: fn()) {
   files = [("plan", example_plan), ("record", example_record)]
   scenarios.run(main, autostart: false, files: files.map(x => (x.0, x.1.bytes)), scene)
 }
-
-// A piece of text that's in just one of the example's files, and its replacement.
-type Edit = (Text, Text)
 
 // Runs the example as of a day, with pieces of its files replaced.
 fn run_changed(as_of: Str, changes: [Edit], show: Str = "explanation") -> CommandResult {
@@ -39,13 +44,20 @@ fn figures(as_of: Str, changes: [Edit]) -> Recalculation {
   json.decode<Recalculation>(run_changed(as_of, changes, "json").stdout)
 }
 
-// The change to the example's record that adds this payment. A monthly one is left unmarked.
-fn paying(on: Str, amount: Money, kind: PaymentKind = :pension) -> Edit {
-  mark = if kind is :pension { "" } else { ", \"kind\": \"{kind}\"" }
-  (`"payments": [`, "\"payments\": [\{\"on\": \"{on}\", \"amount\": {amount}{mark}},")
+fn compared(changes: [Edit]) -> Comparison {
+  figures(today, changes).comparison else panic("the record has an old service")
 }
 
-const reopening_both: Edit = (`"lump_sum": true`, `"lump_sum": true, "survivor": true`)
+// The JSON as it's printed, without its spacing.
+fn printed_json(changes: [Edit]) -> Text {
+  run_changed(today, changes, "json").stdout.words().list().join("")
+}
+
+fn summary_of(as_of: Str, changes: [Edit]) -> Text { run_changed(as_of, changes, "summary").stdout }
+
+fn second_passage(changes: [Edit]) -> Text {
+  run_changed(today, changes).stdout.split_text("\n\n").list()[1]
+}
 
 fn refused(message: Str) -> CommandResult {
   CommandResult { exit_code: 1, stderr: "put-right: {message}\n" }
@@ -160,11 +172,6 @@ test "a payment that's listed twice is refused, and one sum for both isn't" with
   })
 }
 
-// The change to the example's record that also asks for this lump sum.
-fn asking_for(lump_sum: Str) -> Edit {
-  (`"survivor": "enhanced"`, `"survivor": "enhanced", "lump_sum": ` + lump_sum)
-}
-
 // What the retiree hears of a request that's above the limit.
 fn denial(most: Str) -> Text {
   """
@@ -176,11 +183,6 @@ fn denial(most: Str) -> Text {
 }
 
 const most_percent = "The most you may give up for cash is twenty-five percent of your pension."
-
-// The JSON as it's printed, without its spacing.
-fn printed_json(changes: [Edit]) -> Text {
-  run_changed(today, changes, "json").stdout.words().list().join("")
-}
 
 test "a percent above the limit is denied, and the rest is worked out" with scenarios {
   with_tool(() => {
@@ -237,27 +239,6 @@ test "the most cash is measured with the survivor's option that's in force" with
   })
 }
 
-// The change to the example's record that gives it this old service.
-fn first_recorded(spells: [Spell]) -> Edit {
-  (`"original_choices"`, `"old_service": ` + json.encode(spells) + `, "original_choices"`)
-}
-
-// The example's spells, with other hours for the part-time one.
-fn example_spells(part_time: Hours) -> List<Spell> {
-  [
-    spell("1988-09-05", "1995-08-31", 37.5),
-    spell("1995-09-01", "2006-08-31", part_time),
-    spell("2006-09-01", "2022-06-30", 37.5),
-  ]
-}
-
-const at_fifteen_hours = first_recorded(example_spells(15))
-const with_original_cash: Edit = (`{"percent": 20}`, `{"cash": 34794.49}`)
-
-fn compared(changes: [Edit]) -> Comparison {
-  figures(today, changes).comparison else panic("the record has an old service")
-}
-
 fn change(pension: Money, survivor: Money, lump_sum: Money, owed: Money) -> Change {
   Change { pension, survivor, lump_sum, owed }
 }
@@ -302,10 +283,6 @@ const from_fifteen_hours_heard = """
   Putting that right adds eight hundred and eighty-seven pounds and sixty pence a year to your pension.
   So far, with any lump sum and interest, that comes to seven thousand eight hundred and eighty-six pounds and seventeen pence in your favor.
   """
-
-fn second_passage(changes: [Edit]) -> Text {
-  run_changed(today, changes).stdout.split_text("\n\n").list()[1]
-}
 
 test "with the old service, the example's explanation gains a second passage" with scenarios {
   with_tool(() => {
@@ -566,15 +543,13 @@ test "if the other payments were right, the arrears are all overpaid" with scena
   })
 }
 
-const in_two_parts = [paying("2026-06-15", 3000, :arrears), paying("2026-10-15", 2000, :arrears)]
-
 test "each payment of arrears stops the interest on that much" with scenarios {
   with_tool(() => {
-    found = figures(today, in_two_parts).arrears
+    found = figures(today, paying_arrears_twice).arrears
     expect found
       is Arrears { arrears_paid: 5000, shortfall: 1907.3, interest: 892.18, owed: 2799.48, .. }
     expect found.years.last().map(account => (account.year, account.paid)) == (2026, 10_316.7)
-    expect second_passage(in_two_parts) == """
+    expect second_passage(paying_arrears_twice) == """
       {up_to_the_interest}
       Interest on the money you had to wait for comes to eight hundred and ninety-two pounds and eighteen pence.
       You have been paid five thousand pounds in arrears.
@@ -596,7 +571,7 @@ test "the old record and its corrections leave out the arrears, which are the la
       """
 
     // These brought the interest down from 978.87 to 892.18.
-    expect compared(in_two_parts + [at_fifteen_hours])
+    expect compared(paying_arrears_twice + [at_fifteen_hours])
       == Comparison { ..from_fifteen_hours, arrears_payments: change(0, 0, 0, -5086.69) }
     expect compared(squared + [asking_for(`{"percent": 25}`)])
       == Comparison { ..compared(squared), new_choices: change(-703.37, 0, 9474.16, 7969.18) }
@@ -658,16 +633,6 @@ test "a result that was saved without `arrears_paid` can still be read" with sce
     expect json.decode<Recalculation>(saved) == figures(today, [])
   })
 }
-
-// The change to the example's record that puts these spells in place of its part-time one.
-fn part_time_as(spells: [Spell]) -> Edit {
-  (
-    `{"from": "1995-09-01", "to": "2006-08-31", "hours": 22.5}`,
-    spells.map(each => json.encode(each)).join(","),
-  )
-}
-
-fn summary_of(as_of: Str, changes: [Edit]) -> Text { run_changed(as_of, changes, "summary").stdout }
 
 // How a summary ends, if the record has these breaks.
 fn told_of(breaks: Str) -> Text {
@@ -795,9 +760,6 @@ test "a request that's above the limit isn't in the summary" with scenarios {
     expect summary_of(today, [asking_for(`{"percent": 30}`)]) == summary_of(today, [])
   })
 }
-
-// January's pension has been missed by then, and is thirty days late.
-const next_month = "2027-02-27"
 
 test "once the arrears are paid, a new shortfall earns interest" with scenarios {
   with_tool(() => {
