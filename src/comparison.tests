@@ -5,14 +5,7 @@ import ./random_cases { Case, later, random_case_with_old_service, recut }
 import ./recalculation { Recalculation }
 import ./record { Choices, Payment, Spell }
 import ./samples { day, plain_record, plain_slice, plan_of, spell }
-
-fn recalculated(given: Case) -> Recalculation {
-  recalculation.recalculate(given.plan, given.record, given.as_of)
-}
-
-fn tried(given: Case) -> Recalculation? {
-  recalculated(given) catch _ { none }
-}
+import ./trials { recalculated, tried }
 
 fn modeled(given: Case) -> Figures? {
   found = try model.figures(given)

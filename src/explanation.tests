@@ -7,10 +7,11 @@ import ./random_cases { Case, random_case, random_case_with_old_service, recut }
 import ./record { Changes, Choices, Hours, LumpSum, Payment, PaymentKind, Record, Spell }
 import ./samples { day, plain_record, plain_slice, plan_of, spell }
 import ./script
+import ./trials { recalculated, tried }
 
 // Expects the listener to hear the whole script and nothing else, and returns the explanation.
 fn checked(given: Case) -> List<Passage> {
-  found = recalculation.recalculate(given.plan, given.record, given.as_of)
+  found = recalculated(given)
   passages = explain(found)
   expected = script.passages(given, found)
   expect passages.size == expected.size
@@ -22,15 +23,11 @@ fn checked(given: Case) -> List<Passage> {
   passages
 }
 
-fn recalculated(seed: u64) -> Recalculation? {
-  given = random_case(seed)
-  recalculation.recalculate(given.plan, given.record, given.as_of) catch _ { none }
-}
-
 test "the right sentences are heard, in order, each with the figure that was calculated" (
   seed: u64,
 ) {
-  if recalculated(seed) is not none { _ = checked(random_case(seed)) }
+  given = random_case(seed)
+  if tried(given) is not none { _ = checked(given) }
 }
 
 test "a retiree who asks for too much hears the most, in the form that they asked in" (seed: u64) {
@@ -48,16 +45,16 @@ test "a retiree who asks for too much hears the most, in the form that they aske
 
 // This goes by the words alone, so it holds whatever the script takes a new choice to be.
 test "a request never changes the summary unless the summary tells of a new choice" (seed: u64) {
-  told = summary(recalculated(seed) else return).sentences
+  var given = random_case(seed)
+  told = summary(tried(given) else return).sentences
   if told.any(sentence => sentence.contains("your new choice")) { return }
 
-  given = random_case(seed)
-  unasked = Record { ..given.record, requested_changes: Changes {} }
-  expect told == summary(recalculation.recalculate(given.plan, unasked, given.as_of)).sentences
+  given.record.requested_changes = Changes {}
+  expect told == summary(recalculated(given)).sentences
 }
 
 test "each passage has its topic" (seed: u64) {
-  found = recalculated(seed) else return
+  found = tried(random_case(seed)) else return
   var topics: List<Topic> = [:summary, :arrears, :lump_sum, :survivor, :slices]
   topics.grow_by(found.pension.slices.count(part => part.earning.days > 0), :slice)
   if not found.arrears.years.is_empty() { topics.push(:years) }
@@ -74,7 +71,7 @@ fn sum_heard(passage: Passage, words: Str, currency: Currency) -> Money {
 
 // These two go by the words alone, so they still hold if the script is wrong.
 test "a listener who adds up each part gets the pension that they're told" (seed: u64) {
-  found = recalculated(seed) else return
+  found = tried(random_case(seed)) else return
   passages = explain(found)
   currency = found.currency
   var total: Money = 0
@@ -89,7 +86,7 @@ test "a listener who adds up each part gets the pension that they're told" (seed
 }
 
 test "a listener who adds up the payments gets the arrears that they're told" (seed: u64) {
-  found = recalculated(seed) else return
+  found = tried(random_case(seed)) else return
   all = Passage {
     topic: :summary,
     sentences: explain(found).flat_map(passage => passage.sentences),
@@ -116,22 +113,18 @@ test "a listener who adds up the payments gets the arrears that they're told" (s
   }
 }
 
-fn with_old_service(seed: u64) -> Recalculation? {
-  given = random_case_with_old_service(seed)
-  recalculation.recalculate(given.plan, given.record, given.as_of) catch _ { none }
-}
-
 test "what has changed is heard straight after the summary, and no other passage changes" (
   seed: u64,
 ) {
-  if with_old_service(seed) is none { return }
-  var passages = checked(random_case_with_old_service(seed))
+  given = random_case_with_old_service(seed)
+  if tried(given) is none { return }
+  var passages = checked(given)
   expect passages.remove(1).topic == :comparison
-  expect passages == recalculated(seed).map(found => explain(found))
+  expect passages == explain(recalculated(random_case(seed)))
 }
 
 test "a listener who adds the changes to the old record gets the summary's figures" (seed: u64) {
-  found = with_old_service(seed) else return
+  found = tried(random_case_with_old_service(seed)) else return
   [first, changes, ..] = explain(found) else panic("it has both passages")
   currency = found.currency
   expect sum_heard(changes, "would now be", currency)
@@ -147,19 +140,18 @@ test "a listener who adds the changes to the old record gets the summary's figur
 
 // This goes by the words alone, so it holds whatever the script takes a spell to be.
 test "how either record's spells are cut or ordered changes nothing that's heard" (seed: u64) {
-  before = with_old_service(seed) else return
   var given = random_case_with_old_service(seed), rng = random.new(seed)
+  before = tried(given) else return
   for _ in 0..3 {
     given.record.service = recut(given.record.service, edit rng)
     given.record.old_service = recut(given.record.old_service else [], edit rng)
-    after = recalculation.recalculate(given.plan, given.record, given.as_of)
-    expect explain(after) == explain(before)
+    expect explain(recalculated(given)) == explain(before)
   }
 }
 
 // The owner worded the sentence about the plan's favor, which has a word more than the others may.
 test "the sentences on what has changed are as short and plain as the rest" (seed: u64) {
-  found = with_old_service(seed) else return
+  found = tried(random_case_with_old_service(seed)) else return
   for sentence in explain(found)[1].sentences {
     wording = hear(sentence, found.currency).wording
     expect wording.words().count() <= 15 or wording.ends_with("comes to $ in the plan's favor")
@@ -211,7 +203,7 @@ test "every year, and every day of a leap year, is heard as it is" {
 test "sentences are short, have one sum of money at most, and have no digits or symbols" (
   seed: u64,
 ) {
-  found = recalculated(seed) else return
+  found = tried(random_case(seed)) else return
   for sentence in explain(found).flat_map(passage => passage.sentences) {
     wording = hear(sentence, found.currency).wording
     expect wording.words().count() <= 15 and wording.count("$") <= 1
@@ -310,7 +302,12 @@ test "a retiree who chose no lump sum but was paid one is told of it" {
 
 test "a record without service is explained" {
   record = Record { ..plain_record(), service: [] }
-  found = recalculation.recalculate(plan_of([plain_slice("2000-01-01")]), record, day("2020-01-01"))
+  found = recalculated(Case {
+    plan: plan_of([plain_slice("2000-01-01")]),
+    record,
+    as_of: day("2020-01-01"),
+  })
+
   expect explain(found).map(passage => passage.topic)
     == [:summary, :arrears, :lump_sum, :survivor, :slices]
   expect text(explain(found)).ends_with("Your corrected record shows no service.\n")
@@ -319,6 +316,6 @@ test "a record without service is explained" {
 test "a retiree who left no survivor's pension is told so" {
   var plan = plan_of([plain_slice("2000-01-01")])
   plan.survivor_options[0].share = 0
-  found = recalculation.recalculate(plan, plain_record(), day("2020-01-01"))
+  found = recalculated(Case { plan, record: plain_record(), as_of: day("2020-01-01") })
   expect about_survivor(found).sentences.last() == "You chose to leave no survivor's pension."
 }

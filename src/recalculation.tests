@@ -5,15 +5,7 @@ import ./random_cases { Case, later, random_case }
 import ./record { LumpSum, Payment, PaymentKind }
 import ./refusal { Refusal }
 import ./samples { day, plain_record, plain_slice, plan_of, spell }
-
-// Returns none if the original lump sum is refused, which is the only refusal that a random case
-// can get.
-fn tried(given: Case) -> Recalculation? {
-  recalculate(given.plan, given.record, given.as_of) catch e {
-    expect e is Refusal(:lump_sum_exceeds_pension(_))
-    none
-  }
-}
+import ./trials { recalculated, tried, unless_doubtful }
 
 fn figures_of(found: Recalculation) -> Figures {
   Figures {
@@ -54,7 +46,8 @@ test "marking a lump sum as arrears moves it to that account, and changes nothin
     marked.record.payments[at].kind = :arrears
     expected.arrears.lump_sum.paid -= payment.amount
     expected.arrears.arrears_paid += payment.amount
-    expect tried(marked) == if model.has_doubtful_payment(marked) { none } else { expected }
+    expect unless_doubtful(marked)
+      == if model.has_doubtful_payment(marked) { none } else { expected }
   }
 }
 
@@ -77,7 +70,7 @@ test "a retiree who was paid correctly is owed nothing" (seed: u64) {
     kind: :lump_sum,
   })
 
-  after: Arrears? = recalculate(given.plan, given.record, given.as_of).arrears catch _ { none }
+  after = unless_doubtful(given)?.arrears
   expect (after is none) == is_first_month_doubtful(given)
   expect after is none | some(Arrears { shortfall: 0, interest: 0, owed: 0, .. })
 }
@@ -100,11 +93,11 @@ test "a retiree who was paid all that was owed then earns interest as if they'd 
     kind: :arrears,
   }) + [Payment { on: found.pension.start, amount: found.pension.lump_sum, kind: :lump_sum }]
 
-  expected = recalculate(prompt.plan, prompt.record, prompt.as_of).arrears.owed
+  expected = recalculated(prompt).arrears.owed
 
   for kind in [PaymentKind.arrears, :lump_sum] {
     late.record.payments = [Payment { on: paid_on, amount: found.arrears.owed, kind }]
-    expect (recalculate(late.plan, late.record, late.as_of).arrears.owed - expected).abs() <= 0.01
+    expect (recalculated(late).arrears.owed - expected).abs() <= 0.01
   }
 }
 
@@ -137,9 +130,9 @@ test "a retiree who was paid each month up to a week early is never told of an o
     given.record.payments = all_paid.filter(payment => payment.on <= as_of)
     is_ahead = given.record.payments.count(payment => payment.kind is :pension)
       > found.arrears.installments.count(due => due.on <= as_of)
-    is_refused = is_ahead or is_first_month_doubtful(Case { ..given, as_of })
-    owed: Money? = recalculate(given.plan, given.record, as_of).arrears.owed catch _ { none }
-    expect owed == if is_refused { none } else { 0 }
+    on_that_day = Case { ..given, as_of }
+    is_refused = is_ahead or is_first_month_doubtful(on_that_day)
+    expect unless_doubtful(on_that_day)?.arrears.owed == if is_refused { none } else { 0 }
   }
 }
 
@@ -157,11 +150,11 @@ test "the order of the payments changes no figure, nor whether the case is refus
       kind: PaymentKind.all[rng.below(PaymentKind.all.size)],
     })
 
-    found: Recalculation? = recalculate(given.plan, given.record, given.as_of) catch _ { none }
+    found = unless_doubtful(given)
     expect (found is none) == model.has_doubtful_payment(given)
 
     rng.shuffle(edit given.record.payments)
-    expect found == (recalculate(given.plan, given.record, given.as_of) catch _ { none })
+    expect found == unless_doubtful(given)
   }
 }
 
@@ -193,14 +186,14 @@ test "two choices of lump sum that come to the same figures aren't told apart" (
   results = lump_sums.map(choice => {
     var chosen = copy given
     chosen.record.original_choices.lump_sum = choice
-    recalculate(chosen.plan, chosen.record, chosen.as_of)
+    recalculated(chosen)
   })
 
   for first, before in results {
     for second, after in results {
       given.record.original_choices.lump_sum = lump_sums[first]
       given.record.requested_changes.lump_sum = lump_sums[second]
-      asked = recalculate(given.plan, given.record, given.as_of)
+      asked = recalculated(given)
       if figures_of(before) == figures_of(after) {
         expect before == after and asked == before
       } else {
@@ -227,7 +220,7 @@ fn too_much(limit: Percent) -> List<LumpSum> {
 
 fn after_asking(take given: Case, wanted: LumpSum) -> Recalculation {
   given.record.requested_changes.lump_sum = wanted
-  recalculate(given.plan, given.record, given.as_of)
+  recalculated(given)
 }
 
 test "asking for more than the plan allows leaves the pension and the arrears as they were" (

@@ -1,14 +1,11 @@
 // Nothing is guessed. Each test takes something out of a valid case, or adds what can't be so. The
 // case is refused if the pension needs what was taken out, and otherwise no figure changes.
+import ./choices { Settled }
 import ./model
 import ./random_cases { Case, random_case }
 import ./recalculation { Recalculation }
 import ./record { LumpSum, Payment, PaymentKind }
-import ./choices { Settled }
-
-fn recalculated(given: Case) -> Recalculation {
-  recalculation.recalculate(given.plan, given.record, given.as_of)
-}
+import ./trials { recalculated, tried }
 
 fn expect_refused_if(is_needed: Bool, lacking: Case, reason: Refusal, before: Recalculation) {
   after = recalculated(lacking) catch e {
@@ -20,7 +17,7 @@ fn expect_refused_if(is_needed: Bool, lacking: Case, reason: Refusal, before: Re
 }
 
 fn take_out_each_cash_factor(given: Case) {
-  before = recalculated(given) catch _ { return }
+  before = tried(given) else return
   age = given.record.born.months_until(given.record.pension_start) / 12
   for index, part in before.pension.slices {
     var lacking = copy given
@@ -60,7 +57,7 @@ test "a denied request in cash needs the factors, though no cash is taken" {
 
 test "another year's increase is never used" (seed: u64) {
   given = random_case(seed)
-  before = recalculated(given) catch _ { return }
+  before = tried(given) else return
   for index, part in before.pension.slices {
     :by_year(rows) = given.plan.slices[index].increases else continue
     for missing in rows {
@@ -75,7 +72,7 @@ test "another year's increase is never used" (seed: u64) {
 
 test "a table of reductions is never carried past its last row" (seed: u64) {
   given = random_case(seed)
-  before = recalculated(given) catch _ { return }
+  before = tried(given) else return
   months_old = given.record.born.months_until(given.record.pension_start)
   for index, slice in given.plan.slices {
     var lacking = copy given
@@ -89,7 +86,7 @@ test "a table of reductions is never carried past its last row" (seed: u64) {
 
 test "a rate of interest is never carried back before its date" (seed: u64) {
   given = random_case(seed)
-  before = recalculated(given) catch _ { return }
+  before = tried(given) else return
   var lacking = copy given
   lacking.plan.interest_rates = copy given.plan.interest_rates[2..]
 
@@ -105,7 +102,7 @@ test "a rate of interest is never carried back before its date" (seed: u64) {
 
 test "each survivor option that the record names is needed, and no other" (seed: u64) {
   given = random_case(seed)
-  before = recalculated(given) catch _ { return }
+  before = tried(given) else return
   for missing in given.plan.survivor_options {
     var lacking = copy given
     lacking.plan.survivor_options = given.plan.survivor_options.filter(option => option != missing)
@@ -126,7 +123,7 @@ test "a payment may be dated on the day of the calculation unless it's early, an
   seed: u64,
 ) {
   given = random_case(seed)
-  _ = recalculated(given) catch _ { return }
+  if tried(given) is none { return }
   tomorrow = given.as_of.plus_days(1) else panic("the cases are modern")
   for kind in PaymentKind.all {
     for at in 0..=given.record.payments.size {
