@@ -149,17 +149,6 @@ test "how either record's spells are cut or ordered changes nothing that's heard
   }
 }
 
-// The owner worded the sentence about the plan's favor, which has a word more than the others may.
-test "the sentences on what has changed are as short and plain as the rest" (seed: u64) {
-  found = tried(random_case_with_old_service(seed)) else return
-  for sentence in explain(found)[1].sentences {
-    wording = hear(sentence, found.currency).wording
-    expect wording.words().count() <= 15 or wording.ends_with("comes to $ in the plan's favor")
-    expect wording.count("$") <= 1
-    expect sentence.bytes.all(byte => byte.is_letter() or " ,.'-".has(byte))
-  }
-}
-
 // A day at one hour earns four pence a year, and the first month's pension is a twelfth of that.
 test "a change of a penny either way, or of nothing, is heard" {
   other = spell("2010-05-05", "2010-05-05", Hours.units(each(75, 99, 100, 101, 125, 400)))
@@ -203,11 +192,20 @@ test "every year, and every day of a leap year, is heard as it is" {
 test "sentences are short, have one sum of money at most, and have no digits or symbols" (
   seed: u64,
 ) {
-  found = tried(random_case(seed)) else return
-  for sentence in explain(found).flat_map(passage => passage.sentences) {
-    wording = hear(sentence, found.currency).wording
-    expect wording.words().count() <= 15 and wording.count("$") <= 1
-    expect sentence.bytes.all(byte => byte.is_letter() or " ,.'-".has(byte))
+  for given in [random_case(seed), random_case_with_old_service(seed)] {
+    found = tried(given) else continue
+    for passage in explain(found) {
+      for sentence in passage.sentences {
+        wording = hear(sentence, found.currency).wording
+
+        // The owner worded this one, which has a word more than the others may.
+        is_owners =
+          passage.topic is :comparison and wording.ends_with("comes to $ in the plan's favor")
+        expect wording.words().count() <= 15 or is_owners
+        expect wording.count("$") <= 1
+        expect sentence.bytes.all(byte => byte.is_letter() or " ,.'-".has(byte))
+      }
+    }
   }
 }
 
