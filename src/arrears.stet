@@ -2,7 +2,7 @@
 import json { Json }
 import time { Date, Day, Year, YearMonth }
 import ./increases
-import ./interest { Entry }
+import ./interest { Entry, Interest, Ledger }
 import ./money { Amount, Money }
 import ./payment_checks
 import ./pension { Pension, SlicePension, has_increases_in_order }
@@ -67,10 +67,7 @@ spec fn is_balanced(arrears: Arrears, pension: Pension, payments: [Payment]) -> 
 
 // Whether each installment and each payment is counted in its own account, and in no other.
 spec fn is_itemized(arrears: Arrears, payments: [Payment]) -> Bool {
-  monthly_payments = payments
-    .filter(payment => payment.kind == :pension)
-    .map(payment => Entry { on: payment.on, amount: payment.amount })
-  are_yearly_totals(arrears.years, arrears.installments, monthly_payments)
+  are_yearly_totals(arrears.years, arrears.installments, monthly_ones(payments))
     and arrears.lump_sum.paid.units
       == payments.filter(payment => payment.kind == :lump_sum).sum(payment => payment.amount.units)
     and arrears.arrears_paid.units
@@ -110,12 +107,20 @@ spec fn has_interest_on_shortfall(
   plan: Plan,
   as_of: Date,
 ) -> Bool {
-  due = arrears.installments + [Entry { on: pension.start, amount: pension.lump_sum }]
-  paid = payments.map(payment => Entry { on: payment.on, amount: payment.amount })
-  one_off = one_offs(payments)
-  interest.is_interest_on(
-    arrears.interest, arrears.interest_paid, due, paid, one_off, plan.interest_rates, as_of,
-  )
+  ledger = Ledger {
+    due: arrears.installments + [Entry { on: pension.start, amount: pension.lump_sum }],
+    monthly_payments: monthly_ones(payments),
+    one_off_payments: one_offs(payments),
+    rates: plan.interest_rates,
+  }
+
+  interest.is_interest_on(arrears.interest, arrears.interest_paid, ledger, as_of)
+}
+
+pub spec fn monthly_ones(payments: [Payment]) -> [Entry] {
+  payments
+    .filter(payment => payment.kind == :pension)
+    .map(payment => Entry { on: payment.on, amount: payment.amount })
 }
 
 // The lump sums and the payments of arrears.
@@ -179,17 +184,24 @@ pub fn work_out(plan: Plan, pension: Pension, payments: [Payment], as_of: Date) 
   payment_checks.refuse_doubtful(payments, pension.start, plan.pay_day, as_of)
 
   installments = installments_due(pension, plan.pay_day, as_of)
-  due = installments + [Entry { on: pension.start, amount: pension.lump_sum }]
-  paid = payments.map(payment => Entry { on: payment.on, amount: payment.amount })
-  total = Account { due: sum_of(due), paid: sum_of(paid) }
-  one_off = payments
-    .filter(payment => payment.kind != :pension)
-    .map(payment => Entry { on: payment.on, amount: payment.amount })
-  accrued = interest.on_shortfall(due, paid, one_off, plan.interest_rates, as_of)
+  ledger = Ledger {
+    due: installments + [Entry { on: pension.start, amount: pension.lump_sum }],
+    monthly_payments: paid_as(:pension, payments),
+    one_off_payments: payments
+      .filter(payment => payment.kind != :pension)
+      .map(payment => Entry { on: payment.on, amount: payment.amount }),
+    rates: plan.interest_rates,
+  }
 
-  monthly_payments = paid_as(:pension, payments)
-  years = by_year(installments, monthly_payments)
-  proof years_add_up(years, monthly_payments)
+  total = Account {
+    due: sum_of(ledger.due),
+    paid: money.total(payments.map(payment => payment.amount)),
+  }
+
+  Interest { earned, paid: interest_paid } = interest.earned_on(ledger, as_of)
+
+  years = by_year(installments, ledger.monthly_payments)
+  proof years_add_up(years, ledger.monthly_payments)
   proof kinds_add_up(payments)
 
   Arrears {
@@ -199,9 +211,9 @@ pub fn work_out(plan: Plan, pension: Pension, payments: [Payment], as_of: Date) 
     arrears_paid: total_paid_as(:arrears, payments),
     total,
     shortfall: total.due - total.paid,
-    interest: accrued.earned,
-    interest_paid: accrued.paid,
-    owed: money.add(total.due, accrued.earned) - total.paid,
+    interest: earned,
+    interest_paid,
+    owed: money.add(total.due, earned) - total.paid,
   }
 }
 

@@ -1,6 +1,6 @@
-// Simple interest on whatever the retiree was short at the end of each day. A day on which they
-// were ahead earns nothing and costs nothing. Its one-off payments go to pay the interest so far,
-// and what goes no longer counts toward being ahead or short.
+// Simple interest on however far behind the payments were at the end of each day. A day on which
+// they were ahead earns nothing and costs nothing. Its one-off payments go to pay the interest so
+// far, and what goes no longer counts toward being ahead or behind.
 import json { Json }
 import time { Date, DayNumber }
 import ./money { Amount, Money, Percent }
@@ -10,13 +10,22 @@ import ./refusal { Refusal }
 // Money that fell due, or was paid, on one day.
 pub data Entry is Json { on: Date, amount: Amount }
 
+// All that the interest depends on. Each payment is in just one of the two lists, and only a
+// one-off payment may go to pay interest.
+pub data Ledger {
+  due: List<Entry>,
+  monthly_payments: List<Entry>,
+  one_off_payments: List<Entry>,
+  rates: InterestRates,
+}
+
 pub data Interest { earned: Amount, paid: Amount }
 
-// A day earns this fraction of the yearly rate, even in a leap year.
-const days_in_year = 365
+// A day earns the yearly rate divided by this, even in a leap year.
+const day_count_basis = 365
 
 // In claims, a day is its `day_number`, and money is in hundredths.
-pub spec fn total_before(entries: [Entry], day: Int) -> Int {
+spec fn total_before(entries: [Entry], day: Int) -> Int {
   entries.sum(entry => if entry.on.day_number() < day { entry.amount.units } else { 0 })
 }
 
@@ -24,64 +33,65 @@ spec fn total_on(entries: [Entry], day: Int) -> Int {
   entries.sum(entry => if entry.on.day_number() == day { entry.amount.units } else { 0 })
 }
 
-pub spec fn was_never_short(due: [Entry], paid: [Entry]) -> Bool {
-  every day: Int { total_before(due, day) <= total_before(paid, day) }
+spec fn received_before(ledger: Ledger, day: Int) -> Int {
+  total_before(ledger.monthly_payments, day) + total_before(ledger.one_off_payments, day)
 }
 
-// Whether `interest` is what every earlier day's shortfall earned at that day's rate, the plan has
-// a rate for each such day, and `interest_paid` is what had been paid of it when `as_of` ended.
+spec fn was_never_behind(ledger: Ledger) -> Bool {
+  every day: Int {
+    total_before(ledger.due, day) <= received_before(ledger, day)
+  }
+}
+
+// Whether `earned` is what every earlier day earned at that day's rate, the plan has a rate for
+// each day that ended behind, and `interest_paid` is what had been paid of it when `as_of` ended.
 pub spec fn is_interest_on(
-  interest: Amount,
+  earned: Amount,
   interest_paid: Amount,
-  due: [Entry],
-  paid: [Entry],
-  one_off: [Entry],
-  rates: [InterestRate],
+  ledger: Ledger,
   as_of: Date,
 ) -> Bool {
   opaque
   end = as_of.day_number()
-  interest.units == in_hundredths(tally_before(due, paid, one_off, rates, end).accrued)
-    and interest_paid.units == tally_before(due, paid, one_off, rates, end + 1).paid
+  earned.units == in_hundredths(tally_before(ledger, end).unrounded)
+    and interest_paid.units == tally_before(ledger, end + 1).interest_paid
     and every day in first_calendar_day..end {
-      short_by(due, paid, tally_before(due, paid, one_off, rates, day).paid, day) <= 0
-        or has_rate(rates, day)
+      behind_by(ledger, tally_before(ledger, day).interest_paid, day) <= 0
+        or has_rate(ledger.rates, day)
     }
 }
 
 const first_calendar_day = Date { year: 0, month: 1, day: 1 }.day_number()
 
 // The interest that has been earned, before it's rounded, and the hundredths that went to pay it.
-spec data Tally { accrued: Int, paid: Int }
+spec data Tally { unrounded: Int, interest_paid: Int }
 
-spec fn in_hundredths(accrued: Int) -> Int { money.nearest(accrued, 365 * 1_000_000) }
+spec fn in_hundredths(unrounded: Int) -> Int { money.nearest(unrounded, 365 * 1_000_000) }
 
-spec fn tally_before(
-  due: [Entry],
-  paid: [Entry],
-  one_off: [Entry],
-  rates: [InterestRate],
-  end: Int,
-) -> Tally {
+spec fn tally_before(ledger: Ledger, end: Int) -> Tally {
   decreases end - first_calendar_day
 
-  if end <= first_calendar_day { return Tally { accrued: 0, paid: 0 } }
+  if end <= first_calendar_day { return Tally { unrounded: 0, interest_paid: 0 } }
 
   day = end - 1
-  before = tally_before(due, paid, one_off, rates, day)
-  short = short_by(due, paid, before.paid, day)
-  if short >= 0 {
-    return Tally { ..before, accrued: before.accrued + short * rate_in_force(rates, day) }
+  before = tally_before(ledger, day)
+  behind = behind_by(ledger, before.interest_paid, day)
+  if behind >= 0 {
+    return Tally {
+      ..before,
+      unrounded: before.unrounded + behind * rate_in_force(ledger.rates, day),
+    }
   }
 
-  unpaid = in_hundredths(before.accrued) - before.paid
-  Tally { ..before, paid: before.paid + min(-short, min(total_on(one_off, day), unpaid)) }
+  unpaid = in_hundredths(before.unrounded) - before.interest_paid
+  to_interest = min(-behind, min(total_on(ledger.one_off_payments, day), unpaid))
+  Tally { ..before, interest_paid: before.interest_paid + to_interest }
 }
 
 // How far behind the payments were when the day ended, leaving out what had gone to pay interest.
 // It's negative if they were ahead.
-spec fn short_by(due: [Entry], paid: [Entry], interest_paid: Int, day: Int) -> Int {
-  total_before(due, day + 1) - (total_before(paid, day + 1) - interest_paid)
+spec fn behind_by(ledger: Ledger, interest_paid: Int, day: Int) -> Int {
+  total_before(ledger.due, day + 1) - (received_before(ledger, day + 1) - interest_paid)
 }
 
 spec fn has_rate(rates: [InterestRate], day: Int) -> Bool {
@@ -95,85 +105,77 @@ spec fn rate_in_force(rates: [InterestRate], day: Int) -> Int {
 }
 
 // Returns the interest for the days before `as_of`, rounded once, and what has been paid of it by
-// the end of `as_of`. `one_off` is the part of `paid` that may pay interest.
-pub fn on_shortfall(
-  due: [Entry],
-  paid: [Entry],
-  one_off: [Entry],
-  rates: InterestRates,
-  as_of: Date,
-) -> Interest {
-  claim if was_never_short(due, paid) { succeeds and result.earned == 0 }
-  claim if succeeds {
-    is_interest_on(result.earned, result.paid, due, paid, one_off, rates, as_of)
-  }
+// the end of `as_of`.
+pub fn earned_on(ledger: Ledger, as_of: Date) -> Interest {
+  claim if was_never_behind(ledger) { succeeds and result.earned == 0 }
+  claim if succeeds { is_interest_on(result.earned, result.paid, ledger, as_of) }
 
   claim if succeeds {
-    result.paid <= result.earned and result.paid.units <= one_off.sum(entry => entry.amount.units)
+    result.paid <= result.earned
+      and result.paid.units <= ledger.one_off_payments.sum(entry => entry.amount.units)
   }
 
-  due_by_day = totals_by_day(due)
-  paid_by_day = totals_by_day(paid)
-  one_off_by_day = totals_by_day(one_off)
+  payments = ledger.monthly_payments + ledger.one_off_payments
+  due_by_day = totals_by_day(ledger.due)
+  received_by_day = totals_by_day(payments)
+  one_off_by_day = totals_by_day(ledger.one_off_payments)
   end = as_of.day_number()
-  first = min(first_day(due, end), first_day(paid, end))
-  proof nothing_before(due, paid, one_off, rates, first)
+  first = min(first_day(ledger.due, end), first_day(payments, end))
+  proof nothing_before(ledger, first)
 
-  var shortfall: i128 = 0, accrued: i128 = 0, interest_paid: i128 = 0
+  var behind: i128 = 0, unrounded: i128 = 0, interest_paid: i128 = 0
   for day in first..end + 1 {
-    invariant shortfall == total_before(due, day) - total_before(paid, day) + interest_paid
-    invariant if was_never_short(due, paid) { accrued == 0 }
-    invariant accrued == tally_before(due, paid, one_off, rates, min(day, end)).accrued
-    invariant interest_paid == tally_before(due, paid, one_off, rates, day).paid
-    invariant accrued >= 0 and 0 <= interest_paid <= in_hundredths(accrued)
-    invariant interest_paid <= total_before(one_off, day)
+    invariant behind == total_before(ledger.due, day) - received_before(ledger, day) + interest_paid
+    invariant if was_never_behind(ledger) { unrounded == 0 }
+    invariant unrounded == tally_before(ledger, min(day, end)).unrounded
+    invariant interest_paid == tally_before(ledger, day).interest_paid
+    invariant unrounded >= 0 and 0 <= interest_paid <= in_hundredths(unrounded)
+    invariant interest_paid <= total_before(ledger.one_off_payments, day)
     invariant every done in first_calendar_day..min(day, end) {
-      short_by(due, paid, tally_before(due, paid, one_off, rates, done).paid, done) <= 0
-        or has_rate(rates, done)
+      behind_by(ledger, tally_before(ledger, done).interest_paid, done) <= 0
+        or has_rate(ledger.rates, done)
     }
 
-    proof one_more_day(due, day)
-    proof one_more_day(paid, day)
-    proof one_more_day(one_off, day)
+    proof one_more_day(ledger.due, day)
+    proof one_more_day(ledger.monthly_payments, day)
+    proof one_more_day(ledger.one_off_payments, day)
 
-    shortfall += (due_by_day.get(day) else 0) - (paid_by_day.get(day) else 0)
-    if shortfall > 0 and day < end { accrued += shortfall * rate_on(rates, day).units }
-    if shortfall < 0 and one_off_by_day.get(day) is some(received) {
-      to_interest = min(-shortfall, min(received, rounded(accrued).units - interest_paid))
+    behind += (due_by_day.get(day) else 0) - (received_by_day.get(day) else 0)
+    prove behind == behind_by(ledger, interest_paid, day)
+    if behind > 0 and day < end { unrounded += behind * rate_on(ledger.rates, day).units }
+    if behind < 0 and one_off_by_day.get(day) is some(one_off) {
+      to_interest = min(-behind, min(one_off, rounded(unrounded).units - interest_paid))
       interest_paid += to_interest
-      shortfall += to_interest
+      behind += to_interest
     }
   }
 
-  Interest { earned: rounded(accrued), paid: Money.units(Int(interest_paid)) }
+  Interest { earned: rounded(unrounded), paid: Money.units(Int(interest_paid)) }
 }
 
-fn rounded(accrued: i128) -> Amount { money.rounded(accrued, money.whole * days_in_year) }
+fn rounded(unrounded: i128) -> Amount { money.rounded(unrounded, money.whole * day_count_basis) }
 
 proof fn one_more_day(entries: [Entry], day: Int) {
   claim total_before(entries, day + 1) == total_before(entries, day) + total_on(entries, day)
 }
 
-proof fn nothing_before(
-  due: [Entry],
-  paid: [Entry],
-  one_off: [Entry],
-  rates: [InterestRate],
-  first: Int,
-) {
-  require every entry in due { first <= entry.on.day_number() }
-  require every entry in paid { first <= entry.on.day_number() }
+proof fn nothing_before(ledger: Ledger, first: Int) {
+  require every entry in ledger.due { first <= entry.on.day_number() }
+  require every entry in ledger.monthly_payments + ledger.one_off_payments {
+    first <= entry.on.day_number()
+  }
+
   claim every day: Int {
     if day <= first {
-      tally_before(due, paid, one_off, rates, day) == Tally { accrued: 0, paid: 0 }
-        and total_before(due, day) == 0
-        and total_before(paid, day) == 0
+      tally_before(ledger, day) == Tally { unrounded: 0, interest_paid: 0 }
+        and total_before(ledger.due, day) == 0
+        and received_before(ledger, day) == 0
     }
   }
 
   decreases first - first_calendar_day
 
-  if first > first_calendar_day { nothing_before(due, paid, one_off, rates, first - 1) }
+  if first > first_calendar_day { nothing_before(ledger, first - 1) }
 }
 
 fn first_day(entries: [Entry], latest: DayNumber) -> DayNumber {

@@ -4,16 +4,21 @@ import ./samples { day }
 fn entry(on: Str, amount: Amount) -> Entry { Entry { on: day(on), amount } }
 
 // 10,000 earns 1 a day in January 2020, and 2 a day from then on.
-fn worked_out(as_of: Str, due: [Entry], monthly: [Entry], one_off: [Entry]) -> Interest {
+fn worked_out(
+  as_of: Str,
+  due: [Entry],
+  monthly_payments: [Entry],
+  one_off_payments: [Entry],
+) -> Interest {
   rates: InterestRates = [
     InterestRate { from: day("2020-01-01"), percent: 3.65 },
     InterestRate { from: day("2020-02-01"), percent: 7.3 },
   ]
-  on_shortfall(due, monthly + one_off, one_off, rates, day(as_of))
+  earned_on(Ledger { due, monthly_payments, one_off_payments, rates }, day(as_of))
 }
 
-fn interest_by(as_of: Str, due: [Entry], paid: [Entry]) -> Amount {
-  worked_out(as_of, due, paid, []).earned
+fn interest_by(as_of: Str, due: [Entry], payments: [Entry]) -> Amount {
+  worked_out(as_of, due, payments, []).earned
 }
 
 test "each day earns the rate that was in force" {
@@ -24,8 +29,8 @@ test "each day earns the rate that was in force" {
 }
 
 test "interest stops when the money is paid, and earns none itself" {
-  paid = [entry("2020-01-21", 5000), entry("2020-01-11", 5000)]
-  expect interest_by("2030-01-01", [entry("2020-01-01", 10_000)], paid) == 15
+  payments = [entry("2020-01-21", 5000), entry("2020-01-11", 5000)]
+  expect interest_by("2030-01-01", [entry("2020-01-01", 10_000)], payments) == 15
 }
 
 test "an overpayment costs nothing, and covers what falls due later" {

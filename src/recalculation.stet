@@ -3,7 +3,6 @@ import json { Json }
 import time { Date }
 import ./arrears { Arrears }
 import ./comparison { Comparison }
-import ./interest { Entry }
 import ./money { Amount, Currency }
 import ./pension { Pension }
 import ./plan { Plan }
@@ -128,14 +127,12 @@ pub proof fn marking_is_harmless(
         == recalculate(plan, record, as_of).arrears.owed
   }
 
-  same_one_offs(marked.payments, record.payments)
-  prove marked.payments.map(payment => Entry { on: payment.on, amount: payment.amount })
-    == record.payments.map(payment => Entry { on: payment.on, amount: payment.amount })
+  same_entries(marked.payments, record.payments)
   prove marked.payments.sum(payment => payment.amount.units)
     == record.payments.sum(payment => payment.amount.units)
 }
 
-proof fn same_one_offs(a: [Payment], b: [Payment]) {
+proof fn same_entries(a: [Payment], b: [Payment]) {
   require a.size == b.size
   require every at in 0..a.size {
     a[at].on == b[at].on
@@ -143,7 +140,8 @@ proof fn same_one_offs(a: [Payment], b: [Payment]) {
       and (a[at].kind == :pension) == (b[at].kind == :pension)
   }
 
+  claim arrears.monthly_ones(a) == arrears.monthly_ones(b)
   claim arrears.one_offs(a) == arrears.one_offs(b)
 
-  if a.size > 0 { same_one_offs(a[..a.size - 1], b[..b.size - 1]) }
+  if a.size > 0 { same_entries(a[..a.size - 1], b[..b.size - 1]) }
 }
