@@ -9,7 +9,6 @@ import ./src/comparison
 import ./src/earning
 import ./src/explanation
 import ./src/increases
-import ./src/interest
 import ./src/money
 import ./src/pension
 import ./src/plan
@@ -92,7 +91,7 @@ pub type Increase = increases.Increase
 pub type Arrears = arrears.Arrears
 pub type Account = arrears.Account
 pub type YearAccount = arrears.YearAccount
-pub type Entry = interest.Entry
+pub type Entry = money.Entry
 
 // What each correction is worth.
 pub type Comparison = comparison.Comparison

@@ -1,11 +1,11 @@
 // Sets what should have been paid against what was.
 import json { Json }
-import time { Date, Day, Year, YearMonth }
-import ./increases
-import ./interest { Entry, Interest, Ledger }
-import ./money { Amount, Money }
+import time { Date, Year }
+import ./installments
+import ./interest { Interest, Ledger }
+import ./money { Amount, Entry, Money }
 import ./payment_checks
-import ./pension { Pension, SlicePension, has_increases_in_order }
+import ./pension { Pension, has_increases_in_order }
 import ./plan { Plan }
 import ./record { Payment, PaymentKind }
 
@@ -52,7 +52,7 @@ pub spec fn keeps_the_rules(
     and counts_all_once(arrears)
     and has_interest_on_shortfall(arrears, pension, payments, plan, as_of)
     and pays_interest_from_one_offs(arrears)
-    and are_the_installments(arrears.installments, pension, plan.pay_day, as_of)
+    and installments.are_the_installments(arrears.installments, pension, plan.pay_day, as_of)
 }
 
 // Whether the totals are those of the pension and the payments, and the retiree is owed the rest.
@@ -136,46 +136,6 @@ spec fn pays_interest_from_one_offs(arrears: Arrears) -> Bool {
     and arrears.interest_paid.units <= arrears.lump_sum.paid.units + arrears.arrears_paid.units
 }
 
-// Whether there's one installment for each month whose pay day has come, and no other.
-spec fn are_the_installments(due: [Entry], pension: Pension, pay_day: Day, as_of: Date) -> Bool {
-  due.size == months_due(pension.start, pay_day, as_of)
-    and every index, entry in due { is_installment(entry, index, pension, pay_day) }
-}
-
-spec fn months_due(start: Date, pay_day: Day, as_of: Date) -> Int {
-  months_after(start, as_of) + if day_due(as_of, start, pay_day) <= as_of.day { 1 } else { 0 }
-}
-
-spec fn is_installment(entry: Entry, index: Int, pension: Pension, pay_day: Day) -> Bool {
-  months_after(pension.start, entry.on) == index
-    and entry.on.day == day_due(entry.on, pension.start, pay_day)
-    and entry.amount.units == amount_due(pension, entry.on)
-}
-
-spec fn months_after(start: Date, date: Date) -> Int {
-  (date.year - start.year) * 12 + date.month - start.month
-}
-
-// The day on which the pension falls due in the month of `date`.
-spec fn day_due(date: Date, start: Date, pay_day: Day) -> Int {
-  usual = min(pay_day, time.days_in_month(date.year, date.month))
-  if months_after(start, date) == 0 { max(usual, start.day) } else { usual }
-}
-
-// A twelfth of what the slices pay at `date`, less any days of that month before the start.
-spec fn amount_due(pension: Pension, date: Date) -> Int {
-  yearly = pension.slices.sum(part => in_force(part, date))
-  if months_after(pension.start, date) != 0 { return money.nearest(yearly, 12) }
-
-  days = time.days_in_month(date.year, date.month)
-  money.nearest(yearly * (days - pension.start.day + 1), 12 * days)
-}
-
-spec fn in_force(part: SlicePension, date: Date) -> Int {
-  (part.increases.last_where(increase => increase.on <= date)?.after
-    else part.at_start).pension.units
-}
-
 pub fn work_out(plan: Plan, pension: Pension, payments: [Payment], as_of: Date) -> Arrears {
   proved require pension.start <= as_of and has_increases_in_order(pension)
   claim if succeeds { keeps_the_rules(result, plan, pension, payments, as_of) }
@@ -183,9 +143,9 @@ pub fn work_out(plan: Plan, pension: Pension, payments: [Payment], as_of: Date) 
 
   payment_checks.refuse_doubtful(payments, pension.start, plan.pay_day, as_of)
 
-  installments = installments_due(pension, plan.pay_day, as_of)
+  monthly_due = installments.due_by(pension, plan.pay_day, as_of)
   ledger = Ledger {
-    due: installments + [Entry { on: pension.start, amount: pension.lump_sum }],
+    due: monthly_due + [Entry { on: pension.start, amount: pension.lump_sum }],
     monthly_payments: paid_as(:pension, payments),
     one_off_payments: payments
       .filter(payment => payment.kind != :pension)
@@ -200,13 +160,13 @@ pub fn work_out(plan: Plan, pension: Pension, payments: [Payment], as_of: Date) 
 
   Interest { earned, paid: interest_paid } = interest.earned_on(ledger, as_of)
 
-  years = by_year(installments, ledger.monthly_payments)
+  years = by_year(monthly_due, ledger.monthly_payments)
   proof years_add_up(years, ledger.monthly_payments)
   proof kinds_add_up(payments)
 
   Arrears {
     years,
-    installments,
+    installments: monthly_due,
     lump_sum: Account { due: pension.lump_sum, paid: total_paid_as(:lump_sum, payments) },
     arrears_paid: total_paid_as(:arrears, payments),
     total,
@@ -238,56 +198,6 @@ proof fn kinds_add_up(payments: [Payment]) {
   claim one_offs(payments).sum(entry => entry.amount.units)
     == payments.filter(payment => payment.kind == :lump_sum).sum(payment => payment.amount.units)
       + payments.filter(payment => payment.kind == :arrears).sum(payment => payment.amount.units)
-}
-
-// A twelfth of a yearly amount.
-pub fn monthly(yearly: Amount) -> Amount {
-  claim result.units == money.nearest(yearly.units, 12)
-
-  yearly.div(12, :half_up)
-}
-
-fn installments_due(pension: Pension, pay_day: Day, as_of: Date) -> List<Entry> {
-  proved require pension.start <= as_of and has_increases_in_order(pension)
-  claim if succeeds { are_the_installments(result, pension, pay_day, as_of) }
-
-  var due = List<Entry>()
-  months = pension.start.year_month().through(as_of.year_month())
-  prove months.size == months_after(pension.start, as_of) + 1
-  prove every at, month in months { months_after(pension.start, month.first_day()) == at }
-
-  for at, month in months {
-    invariant due.size == min(at, months_due(pension.start, pay_day, as_of))
-    invariant every index, entry in due { is_installment(entry, index, pension, pay_day) }
-
-    on = max(pension.start, month.first_day().with_day(pay_day))
-    if on <= as_of { due.push(Entry { on, amount: installment(pension, month) }) }
-  }
-
-  due
-}
-
-// The first month is paid only for its days from the pension's start.
-fn installment(pension: Pension, month: YearMonth) -> Amount {
-  proved require has_increases_in_order(pension)
-  claim if succeeds {
-    every date: Date {
-      if date.year_month() == month { result.units == amount_due(pension, date) }
-    }
-  }
-
-  yearly = money.total(pension.slices.map(part => yearly_on(part, month.first_day())))
-  if month != pension.start.year_month() { return monthly(yearly) }
-
-  days = month.last_day().day
-  money.rounded(i128(yearly.units) * (days - pension.start.day + 1), 12 * days)
-}
-
-fn yearly_on(part: SlicePension, day: Date) -> Amount {
-  claim if increases.are_in_order(part.increases) { result.units == in_force(part, day) }
-
-  so_far = part.increases.partition_point(increase => increase.on <= day)
-  increases.latest(part.at_start, part.increases[..so_far]).pension
 }
 
 fn paid_as(kind: PaymentKind, payments: [Payment]) -> List<Entry> {

@@ -1,3 +1,4 @@
+import time { Day }
 import ./plan { CashFactor, Slice }
 import ./record { Choices, Record }
 import ./refusal { Refusal }

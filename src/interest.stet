@@ -1,14 +1,10 @@
 // Simple interest on however far behind the payments were at the end of each day. A day on which
 // they were ahead earns nothing and costs nothing. Its one-off payments go to pay the interest so
 // far, and what goes no longer counts toward being ahead or behind.
-import json { Json }
 import time { Date, DayNumber }
-import ./money { Amount, Money, Percent }
+import ./money { Amount, Entry, Money, Percent }
 import ./plan { InterestRate, InterestRates }
 import ./refusal { Refusal }
-
-// Money that fell due, or was paid, on one day.
-pub data Entry is Json { on: Date, amount: Amount }
 
 // All that the interest depends on. Each payment is in just one of the two lists, and only a
 // one-off payment may go to pay interest.

@@ -1,7 +1,12 @@
 // Exact money and percentages, and the arithmetic that the other modules share.
+import json { Json }
+import time { Date }
 
 pub type Money = Decimal(2)
 pub type Amount = Money where it >= 0
+
+// Money that fell due, or was paid, on one day.
+pub data Entry is Json { on: Date, amount: Amount }
 
 // A currency's name is the plural of its main unit.
 pub table Currency | main_unit: Str | small_unit: Str | small_units: Str {

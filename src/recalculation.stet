@@ -3,6 +3,7 @@ import json { Json }
 import time { Date }
 import ./arrears { Arrears }
 import ./comparison { Comparison }
+import ./installments
 import ./money { Amount, Currency }
 import ./pension { Pension }
 import ./plan { Plan }
@@ -88,7 +89,7 @@ pub fn recalculate(plan: Plan, record: Record, as_of: Date) -> Recalculation {
     currency: plan.currency,
     final_pay: record.final_pay,
     full_time_hours: record.full_time_hours,
-    monthly: arrears.monthly(rebuilt.now.pension),
+    monthly: installments.monthly(rebuilt.now.pension),
     comparison: comparison.compare(plan, record, as_of, rebuilt, accounts),
     arrears: accounts,
     pension: rebuilt,
