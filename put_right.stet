@@ -15,6 +15,7 @@ import ./src/plan
 import ./src/recalculation
 import ./src/record
 import ./src/refusal
+import ./src/yearly_accounts
 
 // Works out the pension and the arrears as they stand on `as_of`.
 pub fn recalculate(plan: Plan, record: Record, as_of: Date) -> Recalculation
@@ -90,7 +91,7 @@ pub type Yearly = increases.Yearly
 pub type Increase = increases.Increase
 pub type Arrears = arrears.Arrears
 pub type Account = arrears.Account
-pub type YearAccount = arrears.YearAccount
+pub type YearAccount = yearly_accounts.YearAccount
 pub type Entry = money.Entry
 
 // What each correction is worth.

@@ -1,6 +1,6 @@
 // Sets what should have been paid against what was.
 import json { Json }
-import time { Date, Year }
+import time { Date }
 import ./installments
 import ./interest { Interest, Ledger }
 import ./money { Amount, Entry, Money }
@@ -8,6 +8,7 @@ import ./payment_checks
 import ./pension { Pension, has_increases_in_order }
 import ./plan { Plan }
 import ./record { Payment, PaymentKind }
+import ./yearly_accounts { YearAccount }
 
 pub data Arrears is Json {
   // Each month's pension that has fallen due.
@@ -29,7 +30,6 @@ pub data Arrears is Json {
 }
 
 pub data Account is Json { due: Amount, paid: Amount }
-pub data YearAccount is Json { year: Year, due: Amount = 0, paid: Amount = 0 }
 
 // The monthly payments and the lump sum.
 pub fn Arrears.paid_apart_from_arrears(self) -> Amount { @total.paid - @arrears_paid }
@@ -67,7 +67,7 @@ spec fn is_balanced(arrears: Arrears, pension: Pension, payments: [Payment]) -> 
 
 // Whether each installment and each payment is counted in its own account, and in no other.
 spec fn is_itemized(arrears: Arrears, payments: [Payment]) -> Bool {
-  are_yearly_totals(arrears.years, arrears.installments, monthly_ones(payments))
+  yearly_accounts.are_yearly_totals(arrears.years, arrears.installments, monthly_ones(payments))
     and arrears.lump_sum.paid.units
       == payments.filter(payment => payment.kind == :lump_sum).sum(payment => payment.amount.units)
     and arrears.arrears_paid.units
@@ -80,22 +80,6 @@ spec fn counts_all_once(arrears: Arrears) -> Bool {
       + arrears.lump_sum.paid.units
       + arrears.arrears_paid.units
     == arrears.total.paid.units
-}
-
-spec fn are_yearly_totals(years: [YearAccount], due: [Entry], paid: [Entry]) -> Bool {
-  (every at in 1..years.size { years[at - 1].year < years[at].year })
-    and (every account in years { has_totals(account, due, paid) })
-    and (every entry in due { years.any(account => account.year == entry.on.year) })
-    and every entry in paid { years.any(account => account.year == entry.on.year) }
-}
-
-spec fn has_totals(account: YearAccount, due: [Entry], paid: [Entry]) -> Bool {
-  account.due.units == total_in(account.year, due)
-    and account.paid.units == total_in(account.year, paid)
-}
-
-spec fn total_in(year: Int, entries: [Entry]) -> Int {
-  entries.sum(entry => if entry.on.year == year { entry.amount.units } else { 0 })
 }
 
 // Whether the interest is on the lump sum and the installments, less the payments of every kind,
@@ -160,8 +144,7 @@ pub fn work_out(plan: Plan, pension: Pension, payments: [Payment], as_of: Date) 
 
   Interest { earned, paid: interest_paid } = interest.earned_on(ledger, as_of)
 
-  years = by_year(monthly_due, ledger.monthly_payments)
-  proof years_add_up(years, ledger.monthly_payments)
+  years = yearly_accounts.by_year(monthly_due, ledger.monthly_payments)
   proof kinds_add_up(payments)
 
   Arrears {
@@ -175,19 +158,6 @@ pub fn work_out(plan: Plan, pension: Pension, payments: [Payment], as_of: Date) 
     interest_paid,
     owed: money.add(total.due, earned) - total.paid,
   }
-}
-
-proof fn years_add_up(years: [YearAccount], paid: [Entry]) {
-  require every at in 1..years.size { years[at - 1].year < years[at].year }
-  require every account in years { account.paid.units == total_in(account.year, paid) }
-  claim years.sum(account => account.paid.units) == paid.sum(entry => {
-    if years.any(account => account.year == entry.on.year) { entry.amount.units } else { 0 }
-  })
-
-  last = years.last() else return
-  earlier = years[..years.size - 1]
-  years_add_up(earlier, paid)
-  prove every account in earlier { account.year < last.year }
 }
 
 proof fn kinds_add_up(payments: [Payment]) {
@@ -219,38 +189,4 @@ fn sum_of(entries: [Entry]) -> Amount {
   claim if succeeds { result.units == entries.sum(entry => entry.amount.units) }
 
   money.total(entries.map(entry => entry.amount))
-}
-
-fn by_year(due: [Entry], paid: [Entry]) -> List<YearAccount> {
-  claim if succeeds { are_yearly_totals(result, due, paid) }
-
-  var years = Map<Year, YearAccount>()
-  for at, entry in due {
-    invariant every year, account in years {
-      account.year == year and has_totals(account, due[..at], [])
-    }
-
-    invariant every done in due[..at] { years.has(done.on.year) }
-    invariant every year: Year { years.has(year) or total_in(year, due[..at]) == 0 }
-
-    edit account = years.get_or_insert(entry.on.year, YearAccount { year: entry.on.year })
-    account.due = money.add(account.due, entry.amount)
-  }
-
-  for at, entry in paid {
-    invariant every year, account in years {
-      account.year == year and has_totals(account, due, paid[..at])
-    }
-
-    invariant every done in due { years.has(done.on.year) }
-    invariant every done in paid[..at] { years.has(done.on.year) }
-    invariant every year: Year {
-      years.has(year) or total_in(year, due) == 0 and total_in(year, paid[..at]) == 0
-    }
-
-    edit account = years.get_or_insert(entry.on.year, YearAccount { year: entry.on.year })
-    account.paid = money.add(account.paid, entry.amount)
-  }
-
-  years.values().sorted_by(account => account.year)
 }
