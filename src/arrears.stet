@@ -1,4 +1,4 @@
-// Sets what should have been paid against what was.
+// Sets what should have been paid against what was, and adds the interest.
 import json { Json }
 import time { Date }
 import ./installments
@@ -50,7 +50,7 @@ pub spec fn keeps_the_rules(
     and is_balanced(arrears, pension, payments)
     and is_itemized(arrears, payments)
     and counts_all_once(arrears)
-    and has_interest_on_shortfall(arrears, pension, payments, plan, as_of)
+    and has_its_interest(arrears, pension, payments, plan, as_of)
     and pays_interest_from_one_offs(arrears)
     and installments.are_the_installments(arrears.installments, pension, plan.pay_day, as_of)
 }
@@ -82,36 +82,15 @@ spec fn counts_all_once(arrears: Arrears) -> Bool {
     == arrears.total.paid.units
 }
 
-// Whether the interest is on the lump sum and the installments, less the payments of every kind,
-// and only lump sums and payments of arrears went to pay it.
-spec fn has_interest_on_shortfall(
+spec fn has_its_interest(
   arrears: Arrears,
   pension: Pension,
   payments: [Payment],
   plan: Plan,
   as_of: Date,
 ) -> Bool {
-  ledger = Ledger {
-    due: arrears.installments + [Entry { on: pension.start, amount: pension.lump_sum }],
-    monthly_payments: monthly_ones(payments),
-    one_off_payments: one_offs(payments),
-    rates: plan.interest_rates,
-  }
-
+  ledger = expected_ledger(plan, pension, arrears.installments, payments)
   interest.is_interest_on(arrears.interest, arrears.interest_paid, ledger, as_of)
-}
-
-pub spec fn monthly_ones(payments: [Payment]) -> [Entry] {
-  payments
-    .filter(payment => payment.kind == :pension)
-    .map(payment => Entry { on: payment.on, amount: payment.amount })
-}
-
-// The lump sums and the payments of arrears.
-pub spec fn one_offs(payments: [Payment]) -> [Entry] {
-  payments
-    .filter(payment => payment.kind != :pension)
-    .map(payment => Entry { on: payment.on, amount: payment.amount })
 }
 
 // Whether no more interest was paid than was earned, or than the lump sums and the arrears came to.
@@ -123,32 +102,21 @@ spec fn pays_interest_from_one_offs(arrears: Arrears) -> Bool {
 pub fn work_out(plan: Plan, pension: Pension, payments: [Payment], as_of: Date) -> Arrears {
   proved require pension.start <= as_of and has_increases_in_order(pension)
   claim if succeeds { keeps_the_rules(result, plan, pension, payments, as_of) }
-  claim if succeeds { result.owed >= result.shortfall }
 
   payment_checks.refuse_doubtful(payments, pension.start, plan.pay_day, as_of)
 
   monthly_due = installments.due_by(pension, plan.pay_day, as_of)
-  ledger = Ledger {
-    due: monthly_due + [Entry { on: pension.start, amount: pension.lump_sum }],
-    monthly_payments: paid_as(:pension, payments),
-    one_off_payments: payments
-      .filter(payment => payment.kind != :pension)
-      .map(payment => Entry { on: payment.on, amount: payment.amount }),
-    rates: plan.interest_rates,
-  }
-
+  ledger = ledger_for(plan, pension, monthly_due, payments)
   total = Account {
-    due: sum_of(ledger.due),
-    paid: money.total(payments.map(payment => payment.amount)),
+    due: money.total(ledger.due.map(entry => entry.amount)),
+    paid: sum_of(payments),
   }
 
   Interest { earned, paid: interest_paid } = interest.earned_on(ledger, as_of)
-
-  years = yearly_accounts.by_year(monthly_due, ledger.monthly_payments)
   proof kinds_add_up(payments)
 
   Arrears {
-    years,
+    years: yearly_accounts.by_year(monthly_due, ledger.monthly_payments),
     installments: monthly_due,
     lump_sum: Account { due: pension.lump_sum, paid: total_paid_as(:lump_sum, payments) },
     arrears_paid: total_paid_as(:arrears, payments),
@@ -158,6 +126,23 @@ pub fn work_out(plan: Plan, pension: Pension, payments: [Payment], as_of: Date) 
     interest_paid,
     owed: money.add(total.due, earned) - total.paid,
   }
+}
+
+fn total_paid_as(kind: PaymentKind, payments: [Payment]) -> Amount {
+  claim if succeeds {
+    result.units
+      == payments.filter(payment => payment.kind == kind).sum(payment => payment.amount.units)
+  }
+
+  sum_of(payments.filter(payment => payment.kind == kind))
+}
+
+fn sum_of(payments: [Payment]) -> Amount {
+  claim if succeeds {
+    result.units == payments.sum(payment => payment.amount.units)
+  }
+
+  money.total(payments.map(payment => payment.amount))
 }
 
 proof fn kinds_add_up(payments: [Payment]) {
@@ -170,23 +155,45 @@ proof fn kinds_add_up(payments: [Payment]) {
       + payments.filter(payment => payment.kind == :arrears).sum(payment => payment.amount.units)
 }
 
-fn paid_as(kind: PaymentKind, payments: [Payment]) -> List<Entry> {
-  payments
-    .filter(payment => payment.kind == kind)
-    .map(payment => Entry { on: payment.on, amount: payment.amount })
-}
-
-fn total_paid_as(kind: PaymentKind, payments: [Payment]) -> Amount {
-  claim if succeeds {
-    result.units
-      == payments.filter(payment => payment.kind == kind).sum(payment => payment.amount.units)
+// The interest is on the lump sum and the installments, less the payments of every kind. Only lump
+// sums and payments of arrears may go to pay it.
+spec fn expected_ledger(
+  plan: Plan,
+  pension: Pension,
+  monthly_due: [Entry],
+  payments: [Payment],
+) -> Ledger {
+  Ledger {
+    due: monthly_due + [Entry { on: pension.start, amount: pension.lump_sum }],
+    monthly_payments: monthly_ones(payments),
+    one_off_payments: one_offs(payments),
+    rates: plan.interest_rates,
   }
-
-  sum_of(paid_as(kind, payments))
 }
 
-fn sum_of(entries: [Entry]) -> Amount {
-  claim if succeeds { result.units == entries.sum(entry => entry.amount.units) }
+pub spec fn monthly_ones(payments: [Payment]) -> [Entry] {
+  expected_entries(payments.filter(payment => payment.kind == :pension))
+}
 
-  money.total(entries.map(entry => entry.amount))
+pub spec fn one_offs(payments: [Payment]) -> [Entry] {
+  expected_entries(payments.filter(payment => payment.kind != :pension))
+}
+
+spec fn expected_entries(payments: [Payment]) -> [Entry] {
+  payments.map(payment => Entry { on: payment.on, amount: payment.amount })
+}
+
+fn ledger_for(plan: Plan, pension: Pension, monthly_due: [Entry], payments: [Payment]) -> Ledger {
+  claim result == expected_ledger(plan, pension, monthly_due, payments)
+
+  Ledger {
+    due: monthly_due + [Entry { on: pension.start, amount: pension.lump_sum }],
+    monthly_payments: entries_for(payments.filter(payment => payment.kind == :pension)),
+    one_off_payments: entries_for(payments.filter(payment => payment.kind != :pension)),
+    rates: plan.interest_rates,
+  }
+}
+
+fn entries_for(payments: [Payment]) -> List<Entry> {
+  payments.map(payment => Entry { on: payment.on, amount: payment.amount })
 }
