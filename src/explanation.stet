@@ -7,7 +7,7 @@ import ./arrears { Arrears }
 import ./choices { Outcome }
 import ./comparison { Change, Comparison }
 import ./increases { Increase }
-import ./money { Amount }
+import ./money { Amount, Money }
 import ./number_words
 import ./pension { SlicePension }
 import ./recalculation { Recalculation }
@@ -61,16 +61,18 @@ pub fn summary(found: Recalculation) -> Passage {
     said.push("The plan has already paid you {say(found, arrears_paid)} in arrears.")
   }
 
-  if owed > 0 {
-    said.push("The plan owes you {say(found, owed)}.")
-    if 0 < interest <= owed {
-      said.push("That includes interest of {say(found, interest)}.")
+  match say_signed(found, owed) {
+    :plus(sum) => {
+      said.push("The plan owes you {sum}.")
+      if 0 < interest <= owed {
+        said.push("That includes interest of {say(found, interest)}.")
+      }
     }
-  } else if owed < 0 {
-    said.push("You have been overpaid by {say(found, -owed)}.")
-    said.push("This calculation does not decide whether you must pay any of it back.")
-  } else {
-    said.push("Nothing is owed either way.")
+    :minus(sum) => {
+      said.push("You have been overpaid by {sum}.")
+      said.push("This calculation does not decide whether you must pay any of it back.")
+    }
+    :zero => said.push("Nothing is owed either way.")
   }
 
   said.push("Your corrected pension is {say(found, found.pension.now.pension)} a year.")
@@ -92,19 +94,15 @@ fn about_breaks(breaks: [Size]) -> List<Text> {
 }
 
 fn about_comparison(found: Recalculation, compared: Comparison) -> Passage {
-  owed = compared.old.owed
   var said: List<Text> = [
     "Here is what has changed.",
     "On your old record, your pension would now be {say(found, compared.old.pension)} a year.",
+    match say_signed(found, compared.old.owed) {
+      :plus(sum) => "On that record, you would be owed {sum}."
+      :minus(sum) => "On that record, you would have been overpaid by {sum}."
+      :zero => "On that record, nothing would be owed either way."
+    },
   ]
-  if owed > 0 {
-    said.push("On that record, you would be owed {say(found, owed)}.")
-  } else if owed < 0 {
-    said.push("On that record, you would have been overpaid by {say(found, -owed)}.")
-  } else {
-    said.push("On that record, nothing would be owed either way.")
-  }
-
   for correction in compared.corrections {
     from = speech.date(correction.from)
     if correction.from == correction.to {
@@ -139,31 +137,24 @@ fn work_at(found: Recalculation, hours: WeeklyHours) -> Text {
 }
 
 fn about_change(found: Recalculation, step: Str, change: Change) -> List<Text> {
-  var said = List<Text>()
-  if change.pension > 0 {
-    said.push("{step} adds {say(found, change.pension)} a year to your pension.")
-  } else if change.pension < 0 {
-    said.push("{step} takes {say(found, -change.pension)} a year off your pension.")
-  } else {
-    said.push("{step} does not change your pension.")
-  }
-
   so_far = "So far, with any lump sum and interest, that comes to"
-  if change.owed > 0 {
-    said.push("{so_far} {say(found, change.owed)} in your favor.")
-  } else if change.owed < 0 {
-    said.push("{so_far} {say(found, -change.owed)} in the plan's favor.")
-  } else {
-    said.push("It makes no difference to what is owed.")
-  }
-
-  said
+  [
+    match say_signed(found, change.pension) {
+      :plus(sum) => "{step} adds {sum} a year to your pension."
+      :minus(sum) => "{step} takes {sum} a year off your pension."
+      :zero => "{step} does not change your pension."
+    },
+    match say_signed(found, change.owed) {
+      :plus(sum) => "{so_far} {sum} in your favor."
+      :minus(sum) => "{so_far} {sum} in the plan's favor."
+      :zero => "It makes no difference to what is owed."
+    },
+  ]
 }
 
 fn about_arrears(found: Recalculation) -> Passage {
-  Arrears { total, arrears_paid, interest, owed, .. } = found.arrears
+  Arrears { total, arrears_paid, interest, .. } = found.arrears
   paid = found.arrears.paid_apart_from_arrears()
-  shortfall = found.arrears.shortfall_apart_from_arrears()
   scope = if arrears_paid > 0 { "Apart from arrears" } else { "In all" }
   var said: List<Text> = [
     "Here is how your payments add up.",
@@ -171,12 +162,10 @@ fn about_arrears(found: Recalculation) -> Passage {
     "In all, you should have been paid {say(found, total.due)}.",
     "{scope}, you were paid {say(found, paid)}.",
   ]
-  if shortfall > 0 {
-    said.push("So you were paid {say(found, shortfall)} too little.")
-  }
-
-  if shortfall < 0 {
-    said.push("So you were paid {say(found, -shortfall)} too much.")
+  match say_signed(found, found.arrears.shortfall_apart_from_arrears()) {
+    :plus(sum) => said.push("So you were paid {sum} too little.")
+    :minus(sum) => said.push("So you were paid {sum} too much.")
+    :zero => {}
   }
 
   if interest == 0 {
@@ -187,25 +176,23 @@ fn about_arrears(found: Recalculation) -> Passage {
 
   if arrears_paid > 0 {
     said.push("You have been paid {say(found, arrears_paid)} in arrears.")
-    if owed > 0 { said.push("That leaves you owed {say(found, owed)}.") }
-    if owed < 0 {
-      said.push("That leaves you overpaid by {say(found, -owed)}.")
-    }
-
-    if owed == 0 { said.push("That leaves nothing owed either way.") }
-  } else if interest > 0 {
-    if owed > 0 {
-      said.push("With that interest, you are owed {say(found, owed)}.")
-    }
-
-    if owed < 0 {
-      said.push("That interest brings the overpayment down to {say(found, -owed)}.")
-    }
-
-    if owed == 0 { said.push("That interest cancels the overpayment.") }
   }
 
+  if arrears_paid > 0 or interest > 0 { said.push(about_balance(found)) }
   Passage { topic: :arrears, sentences: said }
+}
+
+// What's left after the last sum that was told, which is any arrears, or else the interest.
+fn about_balance(found: Recalculation) -> Text {
+  follows_arrears = found.arrears.arrears_paid > 0
+  match say_signed(found, found.arrears.owed) {
+    :plus(sum) if follows_arrears => "That leaves you owed {sum}."
+    :plus(sum) => "With that interest, you are owed {sum}."
+    :minus(sum) if follows_arrears => "That leaves you overpaid by {sum}."
+    :minus(sum) => "That interest brings the overpayment down to {sum}."
+    :zero if follows_arrears => "That leaves nothing owed either way."
+    :zero => "That interest cancels the overpayment."
+  }
 }
 
 fn about_lump_sum(found: Recalculation) -> Passage {
@@ -363,3 +350,11 @@ fn about_years(found: Recalculation) -> Passage {
 }
 
 fn say(found: Recalculation, amount: Amount) -> Text { speech.amount(amount, found.currency) }
+
+// A sum that may go either way. The words have no sign, so each way needs its own sentence.
+type Signed = plus(Text) | minus(Text) | zero
+
+fn say_signed(found: Recalculation, sum: Money) -> Signed {
+  if sum == 0 { return :zero }
+  if sum > 0 { :plus(say(found, sum)) } else { :minus(say(found, -sum)) }
+}
