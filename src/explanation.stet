@@ -9,7 +9,7 @@ import ./comparison { Change, Comparison }
 import ./increases { Increase }
 import ./money { Amount, Money }
 import ./number_words
-import ./pension { SlicePension }
+import ./pension { Pension, SlicePension }
 import ./recalculation { Recalculation }
 import ./record { WeeklyHours }
 import ./service
@@ -77,15 +77,16 @@ pub fn summary(found: Recalculation) -> Passage {
 
   said.push("Your corrected pension is {say(found, found.pension.now.pension)} a year.")
   said.push("That is {say(found, found.monthly)} a month.")
-  said.append(about_breaks(found.pension.breaks()))
+  said.append(about_breaks(found.pension))
   Passage { topic: :summary, sentences: said }
 }
 
-fn about_breaks(breaks: [Size]) -> List<Text> {
+fn about_breaks(pension: Pension) -> List<Text> {
+  breaks = pension.breaks()
   if breaks.is_empty() { return [] }
 
   count = speech.count(breaks.size, "break", "breaks")
-  days = speech.count(breaks.sum(), "day", "days")
+  days = speech.count(pension.days_in_breaks(), "day", "days")
   in_all = if breaks.size > 1 { " in all" } else { "" }
   [
     "Your corrected record has {count} in service, of {days}{in_all}.",
@@ -198,7 +199,9 @@ fn about_balance(found: Recalculation) -> Text {
 fn about_lump_sum(found: Recalculation) -> Passage {
   choices = found.pension.choices
   var said: List<Text> = ["Next is your lump sum."]
-  said.append(about_outcome(found, choices.lump_sum_outcome))
+  said.append(about_request(choices.lump_sum_outcome))
+  if choices.lump_sum_outcome is :above_limit { said.push(about_most(found)) }
+  said.push(about_choice_in_force(choices.lump_sum_outcome))
   said.push(match choices.lump_sum {
     :no_cash => "You chose not to take a lump sum."
     :cash(_) => "You chose a fixed sum of cash."
@@ -217,10 +220,21 @@ fn about_lump_sum(found: Recalculation) -> Passage {
   Passage { topic: :lump_sum, sentences: said }
 }
 
+fn about_most(found: Recalculation) -> Text {
+  match found.pension.choices.lump_sum_most {
+    some(:percent(percent)) =>
+      "The most you may give up for cash is {speech.percent(percent)} of your pension."
+    some(:cash(cash)) => "The most cash you may take is {say(found, cash)}."
+    some(:no_cash) | none => panic("a request above the limit has a most, in cash or as a percent")
+  }
+}
+
 fn about_survivor(found: Recalculation) -> Passage {
   option = found.pension.choices.survivor
+  outcome = found.pension.choices.survivor_outcome
   var said: List<Text> = ["Next is the pension for your survivor, if you die before them."]
-  said.append(about_outcome(found, found.pension.choices.survivor_outcome))
+  said.append(about_request(outcome))
+  said.push(about_choice_in_force(outcome))
   if option.share == 0 {
     said.push("You chose to leave no survivor's pension.")
   } else {
@@ -238,31 +252,19 @@ fn about_survivor(found: Recalculation) -> Passage {
   Passage { topic: :survivor, sentences: said }
 }
 
-fn about_outcome(found: Recalculation, outcome: Outcome) -> List<Text> {
+fn about_request(outcome: Outcome) -> List<Text> {
   match outcome {
-    :unchanged => ["Your original choice stands."]
-    :reopened => [
-      "The plan let you choose again.",
-      "Your new choice applies from the day your pension began.",
-    ]
-    :change_denied => [
-      "You asked to change your choice, but the plan does not allow that.",
-      "Your original choice stands.",
-    ]
-    :above_limit => [
-      "You asked to change your choice, but that is more than the plan allows.",
-      about_most(found),
-      "Your original choice stands.",
-    ]
+    :unchanged => []
+    :reopened => ["The plan let you choose again."]
+    :change_denied => ["You asked to change your choice, but the plan does not allow that."]
+    :above_limit => ["You asked to change your choice, but that is more than the plan allows."]
   }
 }
 
-fn about_most(found: Recalculation) -> Text {
-  match found.pension.choices.lump_sum_most {
-    some(:percent(percent)) =>
-      "The most you may give up for cash is {speech.percent(percent)} of your pension."
-    some(:cash(cash)) => "The most cash you may take is {say(found, cash)}."
-    some(:no_cash) | none => panic("a request above the limit has a most, in cash or as a percent")
+fn about_choice_in_force(outcome: Outcome) -> Text {
+  match outcome {
+    :reopened => "Your new choice applies from the day your pension began."
+    :unchanged | :change_denied | :above_limit => "Your original choice stands."
   }
 }
 

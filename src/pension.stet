@@ -37,6 +37,8 @@ pub fn Pension.breaks(self) -> List<Size> {
   service.breaks(@slices.flat_map(part => part.earning.service))
 }
 
+internal fn Pension.days_in_breaks(self) -> Size { @breaks().sum() }
+
 // Whether `part` was raised by the slice's own table, from its own starting amounts. A slice
 // without service pays nothing, and isn't raised.
 spec fn has_own_increases(part: SlicePension, slice: Slice, timing: Timing) -> Bool {
