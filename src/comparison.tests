@@ -1,6 +1,6 @@
 import random
 import ./model
-import ./plan { CashFactor, InterestRate, MayReopen, Slice }
+import ./plan { CashFactor, InterestRate, MayReopen }
 import ./random_cases { Case, later, random_case_with_old_service, recut }
 import ./recalculation { Recalculation }
 import ./record { Choices, Payment, Spell }

@@ -1,6 +1,6 @@
 // What each slice's service earned, and what's left of that after an early start.
 import json { Json }
-import ./money { Amount, Percent, Rate, TooLarge }
+import ./money { Amount, Percent, Rate }
 import ./plan { DaysInYear, EarlyReduction, EarlyReductions, Plan, Slice }
 import ./record { Record, Spell }
 import ./refusal { Refusal }

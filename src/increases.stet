@@ -1,7 +1,7 @@
 // Raises one slice, year by year. Nothing here is given any other slice's table.
 import json { Json }
 import time { Date, Month, Year }
-import ./money { Amount, Percent, TooLarge }
+import ./money { Amount, Percent }
 import ./plan { Increases, Slice }
 import ./refusal { Refusal }
 

@@ -1,3 +1,4 @@
+import ./money { TooLarge }
 import ./plan { YearlyPercent }
 import ./samples { day, plain_slice }
 

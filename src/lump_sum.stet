@@ -1,7 +1,7 @@
 // Rebuilds the lump sum, and the pension that each slice gives up for it. Every slice gives up the
 // same fraction of itself, at its own cash factor.
-import ./money { Amount, Money, Percent, TooLarge }
-import ./plan { Age, Slice }
+import ./money { Amount, Money, Percent }
+import ./plan { Slice }
 import ./record { LumpSum }
 import ./refusal { Refusal }
 

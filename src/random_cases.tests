@@ -3,7 +3,7 @@
 import random { Rng }
 import time { Date }
 import ./model
-import ./money { Amount, Currency, Money, Percent, Rate }
+import ./money { Currency, Money, Percent, Rate }
 import ./plan {
   CashFactor, EarlyReduction, Factor, Increases, InterestRate, MayReopen, Plan, Slice,
   SurvivorOption, YearlyPercent,
