@@ -111,34 +111,35 @@ pub fn earned_on(ledger: Ledger, as_of: Date) -> Interest {
       and result.paid.units <= ledger.one_off_payments.sum(entry => entry.amount.units)
   }
 
-  payments = ledger.monthly_payments + ledger.one_off_payments
-  due_by_day = totals_by_day(ledger.due)
+  Ledger { due, monthly_payments, one_off_payments, rates } = ledger
+  payments = monthly_payments + one_off_payments
+  due_by_day = totals_by_day(due)
   received_by_day = totals_by_day(payments)
-  one_off_by_day = totals_by_day(ledger.one_off_payments)
+  one_off_by_day = totals_by_day(one_off_payments)
   end = as_of.day_number()
-  first = min(first_day(ledger.due, end), first_day(payments, end))
+  first = min(first_day(due, end), first_day(payments, end))
   proof nothing_before(ledger, first)
 
   var behind: i128 = 0, unrounded: i128 = 0, interest_paid: i128 = 0
   for day in first..end + 1 {
-    invariant behind == total_before(ledger.due, day) - received_before(ledger, day) + interest_paid
+    invariant behind == total_before(due, day) - received_before(ledger, day) + interest_paid
     invariant if was_never_behind(ledger) { unrounded == 0 }
     invariant unrounded == tally_before(ledger, min(day, end)).unrounded
     invariant interest_paid == tally_before(ledger, day).interest_paid
     invariant unrounded >= 0 and 0 <= interest_paid <= in_hundredths(unrounded)
-    invariant interest_paid <= total_before(ledger.one_off_payments, day)
+    invariant interest_paid <= total_before(one_off_payments, day)
     invariant every done in first_calendar_day..min(day, end) {
       behind_by(ledger, tally_before(ledger, done).interest_paid, done) <= 0
-        or has_rate(ledger.rates, done)
+        or has_rate(rates, done)
     }
 
-    proof one_more_day(ledger.due, day)
-    proof one_more_day(ledger.monthly_payments, day)
-    proof one_more_day(ledger.one_off_payments, day)
+    proof one_more_day(due, day)
+    proof one_more_day(monthly_payments, day)
+    proof one_more_day(one_off_payments, day)
 
     behind += (due_by_day.get(day) else 0) - (received_by_day.get(day) else 0)
     prove behind == behind_by(ledger, interest_paid, day)
-    if behind > 0 and day < end { unrounded += behind * rate_on(ledger.rates, day).units }
+    if behind > 0 and day < end { unrounded += behind * rate_on(rates, day).units }
     if behind < 0 and one_off_by_day.get(day) is some(one_off) {
       to_interest = min(-behind, min(one_off, rounded(unrounded).units - interest_paid))
       interest_paid += to_interest
