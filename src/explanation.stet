@@ -9,7 +9,7 @@ import ./comparison { Change, Comparison }
 import ./increases { Increase }
 import ./money { Amount, Money }
 import ./number_words
-import ./pension { Pension, SlicePension }
+import ./pension { BreakTotals, SlicePension }
 import ./recalculation { Recalculation }
 import ./record { WeeklyHours }
 import ./service
@@ -77,17 +77,16 @@ pub fn summary(found: Recalculation) -> Passage {
 
   said.push("Your corrected pension is {say(found, found.pension.now.pension)} a year.")
   said.push("That is {say(found, found.monthly)} a month.")
-  said.append(about_breaks(found.pension))
+  said.append(about_breaks(found.pension.break_totals()))
   Passage { topic: :summary, sentences: said }
 }
 
-fn about_breaks(pension: Pension) -> List<Text> {
-  breaks = pension.breaks()
-  if breaks.is_empty() { return [] }
+fn about_breaks(breaks: BreakTotals) -> List<Text> {
+  if breaks.count == 0 { return [] }
 
-  count = speech.count(breaks.size, "break", "breaks")
-  days = speech.count(pension.days_in_breaks(), "day", "days")
-  in_all = if breaks.size > 1 { " in all" } else { "" }
+  count = speech.count(breaks.count, "break", "breaks")
+  days = speech.count(breaks.days, "day", "days")
+  in_all = if breaks.count > 1 { " in all" } else { "" }
   [
     "Your corrected record has {count} in service, of {days}{in_all}.",
     "Days in a break earn no pension.",

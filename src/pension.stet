@@ -37,7 +37,13 @@ pub fn Pension.breaks(self) -> List<Size> {
   service.breaks(@slices.flat_map(part => part.earning.service))
 }
 
-internal fn Pension.days_in_breaks(self) -> Size { @breaks().sum() }
+// How many breaks there are, and how many days they have in all.
+internal data BreakTotals { count: Size, days: Size }
+
+internal fn Pension.break_totals(self) -> BreakTotals {
+  breaks = @breaks()
+  BreakTotals { count: breaks.size, days: breaks.sum() }
+}
 
 // Whether `part` was raised by the slice's own table, from its own starting amounts. A slice
 // without service pays nothing, and isn't raised.
